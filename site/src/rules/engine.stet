@@ -1,0 +1,80 @@
+// The columns side by side. Column 0 holds the result, and column k holds its kth difference.
+import big { Integer }
+import ./column { Column, shows }
+import ./cycle { Half, WheelCount, clicks_in_half, clicks_in_turn }
+
+// The engine between two additions. `totals` is what the columns would hold if they had no top.
+// The wheels never consult it, and it's only kept so that an overflow can be noticed.
+pub type Engine {
+  pub readonly wheels: WheelCount,
+  pub readonly columns: List<Column>,
+  pub readonly totals: List<Integer>,
+}
+  // Each flag that was raised has had its one carry.
+  claim every column in @columns { column.is_at_rest() and column.raised == column.carried }
+  // Each column shows its total, as far as its wheels go.
+  claim @columns.size == @totals.size and every order, column in @columns {
+    column.wheels.size == @wheels and shows(column.wheels, @totals[order].value())
+  }
+
+// What a turn leaves in a column. The even columns go first, so an odd one is given its
+// neighbor's new total.
+pub spec fn after_turn(totals: [Integer], order: Int) -> Int {
+  total_at(totals, order)
+    + total_at(totals, order + 1)
+    + if order % 2 == 1 { total_at(totals, order + 2) } else { 0 }
+}
+
+pub spec fn total_at(totals: [Integer], order: Int) -> Int {
+  if 0 <= order < totals.size { totals[order].value() } else { 0 }
+}
+
+pub fn Engine.new(totals: [Integer], wheels: WheelCount) -> Engine {
+  claim result.wheels == wheels and result.totals == totals
+
+  Engine { wheels, columns: totals.map(total => Column(total, wheels)), totals }
+}
+
+// The engine after one whole turn of the crank.
+pub fn Engine.turned(self) -> Engine {
+  claim result.wheels == @wheels and result.totals.size == @totals.size
+  claim every order, total in result.totals { total.value() == after_turn(@totals, order) }
+
+  @after_half(:even).after_half(:odd)
+}
+
+// The columns as they stand `clicks` into the next turn. Cranking backward just asks for an
+// earlier click, so it retraces the same states exactly.
+pub fn Engine.partway(self, clicks: Size) -> List<Column> {
+  claim if clicks == clicks_in_turn(@wheels) { result == @turned().columns }
+
+  half = clicks_in_half(@wheels)
+  if clicks < half { return @partway_through(:even, clicks) }
+  @after_half(:even).partway_through(:odd, min(clicks - half, half))
+}
+
+fn Engine.after_half(self, half: Half) -> Engine {
+  claim result.wheels == @wheels and result.totals.size == @totals.size
+  claim result.columns == @partway_through(half, clicks_in_half(@wheels))
+  claim every order, total in result.totals {
+    total.value()
+      == @totals[order].value()
+        + if half.adds_to(order, @totals.size) { @totals[order + 1].value() } else { 0 }
+  }
+
+  totals = List.filled_by(@totals.size, order => {
+    if not half.adds_to(order, @totals.size) { return @totals[order] }
+    @totals[order].add(@totals[order + 1])
+  })
+
+  Engine { wheels: @wheels, columns: @partway_through(half, clicks_in_half(@wheels)), totals }
+}
+
+fn Engine.partway_through(self, half: Half, clicks: Size) -> List<Column> {
+  proved require clicks <= clicks_in_half(@wheels)
+
+  List.filled_by(@columns.size, order => {
+    if not half.adds_to(order, @columns.size) { return @columns[order] }
+    @columns[order].adding(@columns[order + 1], clicks)
+  })
+}
