@@ -1,0 +1,82 @@
+// Exact fractions of any size, which are what the engine's results are judged against.
+import big { Integer }
+import ./column { capacity }
+
+// It needn't be in its lowest terms.
+pub type Fraction { pub readonly numerator: Integer, pub readonly denominator: Integer }
+  claim @denominator.value() > 0
+
+pub fn Fraction.new(numerator: Integer, denominator: Integer) -> Fraction {
+  require denominator.sign() > 0
+  claim result.numerator == numerator and result.denominator == denominator
+
+  Fraction { numerator, denominator }
+}
+
+pub fn Fraction.of(numerator: Int, denominator: Int = 1) -> Fraction {
+  Fraction(Integer.from_int(numerator), Integer.from_int(denominator))
+}
+
+// A count of tenths, hundredths or the like.
+pub fn Fraction.decimal(units: Integer, places: Size) -> Fraction {
+  claim result.numerator == units and result.denominator.value() == capacity(places)
+
+  Fraction { numerator: units, denominator: power_of_ten(places) }
+}
+
+pub fn power_of_ten(exponent: Size) -> Integer {
+  claim result.value() == capacity(exponent)
+
+  var power = Integer.from_int(1)
+  for done in 0..exponent {
+    invariant power.value() == capacity(done)
+
+    power = power.mul_int(10)
+  }
+
+  power
+}
+
+pub fn Fraction.is_zero(self) -> Bool { @numerator.is_zero() }
+
+pub fn Fraction.minus(self, other: Fraction) -> Fraction {
+  numerator = @numerator.mul(other.denominator).sub(other.numerator.mul(@denominator))
+  Fraction(numerator, @denominator.mul(other.denominator))
+}
+
+pub fn Fraction.reduced(self) -> Fraction {
+  common = gcd(@numerator, @denominator)
+  Fraction(quotient(@numerator, common), quotient(@denominator, common))
+}
+
+pub fn gcd(a: Integer, b: Integer) -> Integer { a.magnitude.gcd(b.magnitude).to_integer() }
+
+// This rounds toward zero.
+pub fn quotient(a: Integer, b: Integer) -> Integer {
+  a.div_rounded(b, :down) else panic("a divisor is zero")
+}
+
+// Whether `nearest` is the whole number nearest to top / bottom, with a tie going away from zero.
+pub spec fn is_nearest(nearest: Int, top: Int, bottom: Int) -> Bool {
+  excess = 2 * (nearest * bottom - top)
+  if top >= 0 { -bottom < excess <= bottom } else { -bottom <= excess < bottom }
+}
+
+// The fraction as a count of its last decimal place, so 2/3 to two places is 67.
+pub fn Fraction.rounded(self, places: Size) -> Integer {
+  claim is_nearest(result.value(), @numerator.value() * capacity(places), @denominator.value())
+
+  scaled = @numerator.mul(power_of_ten(places))
+  scaled.div_rounded(@denominator, :half_up) else panic("a denominator is zero")
+}
+
+// Whether it can be written in full with this many decimal places.
+pub fn Fraction.ends_within(self, places: Size) -> Bool {
+  @minus(Fraction.decimal(@rounded(places), places)).is_zero()
+}
+
+expect Fraction.of(2, 3).rounded(2).decimal() == "67"
+expect Fraction.of(5, 2).rounded(0).decimal() == "3"
+expect Fraction.of(-5, 2).rounded(0).decimal() == "-3"
+expect Fraction.of(1, 2).minus(Fraction.of(5, 6)).reduced() == Fraction.of(-1, 3)
+expect Fraction.of(1, 8).ends_within(3) and not Fraction.of(1, 8).ends_within(2)
