@@ -49,7 +49,27 @@ pub fn ratio(number: Fraction) -> Text {
 
 const superscripts: List<Text> = ["⁰", "¹", "²", "³", "⁴", "⁵", "⁶", "⁷", "⁸", "⁹"]
 
-pub fn superscript(digit: Int) -> Text { superscripts[digit] }
+pub fn superscript(number: Int) -> Text {
+  if number < 0 { return "⁻{superscript(-number)}" }
+  if number < 10 {
+    superscripts[number]
+  } else {
+    superscript(number / 10) + superscripts[number % 10]
+  }
+}
+
+// What a digit is worth, `exponent` places above the units.
+pub fn place_value(exponent: Int) -> Text {
+  match exponent {
+    0..=3 => power_of_ten(exponent).decimal()
+    -3..=-1 => fixed(Integer.from_int(1), -exponent)
+    else => "10{superscript(exponent)}"
+  }
+}
+
+pub fn column_name(order: Int) -> Text {
+  if order == 0 { "Result" } else { "Δ{superscript(order)}" }
+}
 
 expect fixed(Integer.from_int(-5), 2) == "−0.05"
 expect fixed(Integer.from_int(1200), 0) == "1200"
@@ -60,3 +80,4 @@ expect expansion(Fraction.of(1, 8), 2, 4) == "0.125"
 expect in_full(Fraction.of(6, 4)) == "1.5"
 expect in_full(Fraction.of(-8, 6)) == "−4/3"
 expect ratio(Fraction.of(0, 6)) == "0"
+expect [12, 3, 0, -2, -4].map(place_value) == ["10¹²", "1000", "1", "0.01", "10⁻⁴"]

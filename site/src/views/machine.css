@@ -1,0 +1,21 @@
+.machine { overflow-x: auto }
+svg { display: block; width: 100%; margin-inline: auto; user-select: none }
+
+.plate { fill: url(#plate) }
+.shaft { fill: url(#iron) }
+.rod { stroke: #55605f; stroke-width: 2 }
+.point { stroke: #dfe7e8; stroke-dasharray: 1 5; stroke-linecap: round; stroke-width: 1.5 }
+
+.whole { --rim: url(#ivory) }
+.decimal { --rim: url(#steel) }
+.unprinted { --rim: url(#iron) }
+
+.pinion { opacity: 0.13 }
+.pinion.meshed { opacity: 1; filter: drop-shadow(0 0 4px var(--add)) }
+.arm { fill: #ffd9cf; stroke: var(--carry); stroke-width: 2; stroke-linejoin: round }
+.arrow { fill: #0d4a47 }
+
+text { dominant-baseline: central; text-anchor: middle }
+.name { fill: #2a1c06; font: 700 19px var(--font-heading) }
+.total { fill: #1d1408; font-family: var(--font-mono); font-weight: 700 }
+.place { fill: var(--muted-foreground); font-size: 13px; text-anchor: end }

@@ -1,0 +1,47 @@
+// The page's state: what's been entered, and where the crank is. All the rest is derived.
+import ./rules/crank { Crank, Direction, Stride }
+import ./rules/cycle { beat_at }
+import ./rules/examples { entries_for, turns_in_table }
+import ./rules/tabulation { tabulate }
+
+pub var entries = entries_for(:cubes)
+pub var crank = Crank(entries_for(:cubes).wheels)
+
+var series = entries_for(:cubes).series() else panic("the first example is unreadable")
+var turns_a_second = 0.25
+
+pub live settings = @entries.settings_for(@series)
+pub live tabulation = tabulate(@settings, turns_in_table)
+
+// These are apart so that the columns are worked out once a click, and not once a frame.
+pub live turn = @crank.position().turn
+pub live click = @crank.position().click
+pub live fraction = @crank.position().fraction
+
+pub live beat = beat_at(@click, @settings.wheels)
+pub live columns = @tabulation.engines[@turn].partway(@click)
+pub live next_columns = @tabulation.engines[@turn].partway(@click + 1)
+
+// Whether the crank is at the top, between two turns.
+pub live is_resting = @click == 0 and @fraction == 0.0
+
+pub fn aim(direction: Direction, stride: Stride) { @crank.aim(direction, stride) }
+
+pub fn run_or_pause() {
+  if @crank.motion == :running { @crank.let_go() } else { @crank.run() }
+}
+
+pub fn go_to(turn: Size) { @crank = Crank(@entries.wheels, turn: turn) }
+
+task motor {
+  run while @crank.is_driven()
+
+  var last_frame = await Window.next_frame()
+  loop {
+    now = await Window.next_frame()
+
+    // A hidden tab gets no frames, so a long gap counts as a short one.
+    @crank.drive(min(now - last_frame, 100.0) / 1000.0, @turns_a_second)
+    last_frame = now
+  }
+}
