@@ -1,5 +1,6 @@
 import widgets/tooltips { Tooltips }
 import ./views/controls { Controls }
+import ./views/dial { Dial }
 import ./views/machine { Machine }
 
 view Page() {
@@ -9,7 +10,7 @@ view Page() {
       <p>"It can only add, and yet it prints a mathematical table."</p>
     </header>
     <div class="bench">
-      <section class="drive" aria-label="Crank"><Controls/></section>
+      <section class="drive" aria-label="Drive"><Dial/><Controls/></section>
       <section class="works" aria-label="Engine"><Machine/></section>
     </div>
     <Tooltips/>

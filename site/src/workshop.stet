@@ -8,7 +8,11 @@ pub var entries = entries_for(:cubes)
 pub var crank = Crank(entries_for(:cubes).wheels)
 
 var series = entries_for(:cubes).series() else panic("the first example is unreadable")
-var turns_a_second = 0.25
+
+// Each notch doubles the speed, from 16 seconds a turn to 8 turns a second.
+pub type Speed = Int where 0 <= it <= 7
+pub var speed: Speed = 2
+live turns_a_second = F64(1 << @speed) / 16.0
 
 pub live settings = @entries.settings_for(@series)
 pub live tabulation = tabulate(@settings, turns_in_table)
@@ -32,6 +36,15 @@ pub fn run_or_pause() {
 }
 
 pub fn go_to(turn: Size) { @crank = Crank(@entries.wheels, turn: turn) }
+
+pub fn set_speed(notch: Speed) { @speed = notch }
+
+pub fn take_hold(bearing: F64?) { @crank.take_hold(bearing) }
+pub fn follow(bearing: F64?) { @crank.follow(bearing) }
+
+pub fn let_go() {
+  if @crank.motion is :held(_) { @crank.let_go() }
+}
 
 task motor {
   run while @crank.is_driven()

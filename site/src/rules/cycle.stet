@@ -33,6 +33,12 @@ pub fn Stage.clicks(self, wheels: WheelCount) -> Int {
   }
 }
 
+// The click of a turn at which a stage begins.
+pub fn Stage.start(self, wheels: WheelCount) -> Int {
+  position = stages.find(self) else panic("every stage is listed")
+  stages[..position].sum(stage => stage.clicks(wheels))
+}
+
 pub fn beat_at(click: Size, wheels: WheelCount) -> Beat {
   require click < clicks_in_turn(wheels)
 
@@ -47,6 +53,7 @@ pub fn beat_at(click: Size, wheels: WheelCount) -> Beat {
 
 test "a turn adds and carries twice, and then prints" {
   expect clicks_in_turn(4) == 29
+  expect stages.map(stage => stage.start(4)) == [0, 9, 13, 22, 26]
   expect beat_at(8, 4) == Beat { stage: :adding(:even), click: 8 }
   expect beat_at(9, 4) == Beat { stage: :carrying(:even), click: 0 }
   expect beat_at(13, 4) == Beat { stage: :adding(:odd), click: 0 }

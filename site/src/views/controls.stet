@@ -46,6 +46,16 @@ pub view Controls() {
         if is_running { "Pause" } else { "Run" }
       </button>
     </div>
+    <label class="speed">
+      "Speed"
+      <input
+        type="range"
+        min="0"
+        max="7"
+        value={workshop.speed}
+        on.input={workshop.set_speed(value)}
+      />
+    </label>
   </div>
 }
 

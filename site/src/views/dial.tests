@@ -1,0 +1,66 @@
+import math { tau }
+import test_tabs { BrowserTab, css, open_blank_tab, role, wait }
+import ../helpers { open_page, totals }
+
+with test_tabs
+
+// The point on the dial that's some turns clockwise from the top.
+fn spot(tab: BrowserTab, turns: F64) -> (F64, F64) {
+  middle = tab.bounding_box(css(".dial")).width / 2.0
+  (middle + 70.0 * (turns * tau).sin(), middle - 70.0 * (turns * tau).cos())
+}
+
+fn sweep(tab: BrowserTab, turns: [F64]) {
+  for turn in turns {
+    (x, y) = spot(tab, turn)
+    tab.point_at(css(".dial"), x, y)
+  }
+}
+
+fn position(tab: BrowserTab) -> Text? { tab.attribute(css(".dial"), "aria-valuetext") }
+
+test "dragging clockwise adds, and dragging back undoes it" {
+  tab = open_page()
+  sweep(tab, [0.0])
+  tab.pointer_down()
+  sweep(tab, [0.3, 0.6, 0.9, 1.01])
+  expect totals(tab) == ["8", "19", "12", "6"] and tab.texts(css(".count")) == ["1"]
+  sweep(tab, [0.7, 0.32])
+  tab.pointer_up()
+  sweep(tab, [0.5, 0.7])
+  wait(1s)
+  expect position(tab) == "Turn 0, click 11"
+  expect tab.texts(css(".sector.current")) == ["carry"] and totals(tab) == ["8", "7", "12", "6"]
+}
+
+test "taking hold of the crank stops the motor" {
+  tab = open_page()
+  tab.click("Run")
+  wait(1s)
+  sweep(tab, [0.5])
+  tab.pointer_down()
+  held_at = position(tab)
+  wait(2s)
+  expect position(tab) == held_at and tab.is_visible("Run")
+}
+
+test "a touch that's interrupted leaves the crank on a whole click" {
+  tab = open_blank_tab()
+  tab.add_touch_screen()
+  tab.visit("/")
+  (from, to) = (spot(tab, 0.0), spot(tab, 0.25))
+  tab.finger_down(css(".dial"), from.0, from.1)
+  tab.finger_move(css(".dial"), to.0, to.1)
+  tab.cancel_touch()
+  wait(1s)
+  expect position(tab) == "Turn 0, click 9" and tab.count(css(".dial.held")) == 0
+  expect tab.attribute(css(".crank"), "transform") == "rotate(92.6)"
+}
+
+test "the fastest motor makes eight turns a second" {
+  tab = open_page()
+  tab.type("Speed", "7")
+  tab.click("Run")
+  wait(2050ms)
+  expect tab.texts(css(".count")) == ["16"]
+}
