@@ -2,6 +2,7 @@ import widgets/tooltips { Tooltips }
 import ./views/controls { Controls }
 import ./views/dial { Dial }
 import ./views/machine { Machine }
+import ./views/setup { Setup }
 
 view Page() {
   <main class="dark">
@@ -9,6 +10,7 @@ view Page() {
       <h1>"Cranking a Difference Engine"</h1>
       <p>"It can only add, and yet it prints a mathematical table."</p>
     </header>
+    <Setup/>
     <div class="bench">
       <section class="drive" aria-label="Drive"><Dial/><Controls/></section>
       <section class="works" aria-label="Engine"><Machine/></section>

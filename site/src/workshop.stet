@@ -1,12 +1,14 @@
 // The page's state: what's been entered, and where the crank is. All the rest is derived.
 import ./rules/crank { Crank, Direction, Stride }
 import ./rules/cycle { beat_at }
-import ./rules/examples { entries_for, turns_in_table }
+import ./rules/entries { Entries }
+import ./rules/examples { Example, entries_for, turns_in_table }
 import ./rules/tabulation { tabulate }
 
 pub var entries = entries_for(:cubes)
 pub var crank = Crank(entries_for(:cubes).wheels)
 
+// This is the last one that could be read, so the engine stands still while a field is half typed.
 var series = entries_for(:cubes).series() else panic("the first example is unreadable")
 
 // Each notch doubles the speed, from 16 seconds a turn to 8 turns a second.
@@ -28,6 +30,23 @@ pub live next_columns = @tabulation.engines[@turn].partway(@click + 1)
 
 // Whether the crank is at the top, between two turns.
 pub live is_resting = @click == 0 and @fraction == 0.0
+
+// A new series starts a new table. Other changes keep the row, so that a visitor can watch a
+// spoiled table mend as wheels are added.
+pub fn enter(changed: Entries) {
+  @entries = changed
+  if changed.series() is some(entered) and entered != @series {
+    @series = entered
+    go_to(0)
+  } else {
+    @crank = @crank.refitted(changed.wheels)
+  }
+}
+
+pub fn load(example: Example) {
+  enter(entries_for(example))
+  go_to(0)
+}
 
 pub fn aim(direction: Direction, stride: Stride) { @crank.aim(direction, stride) }
 

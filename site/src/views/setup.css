@@ -1,0 +1,32 @@
+.setup {
+  display: grid;
+  grid-template-columns: minmax(0, 1fr);
+  gap: 0.6rem;
+  padding: 0.75rem 1rem;
+  border: 1px solid var(--edge);
+  border-radius: 10px;
+  background: #ffffff08;
+}
+
+.examples { display: flex; flex-wrap: wrap; gap: 0.4rem }
+.examples button { border-radius: 1rem; padding-inline: 0.8rem }
+.examples button[aria-pressed="true"] { background: var(--brass); color: #1d1408 }
+
+.fields { display: grid; grid-template-columns: 2.6fr 1fr 1fr repeat(3, 1.7fr); gap: 0.6rem 1.1rem }
+label { gap: 0.2rem; min-width: 0; font-size: 0.82rem }
+input { min-width: 0; width: 100% }
+.formula input { font: 1rem var(--font-mono) }
+.slider span { display: flex; justify-content: space-between; gap: 0.5rem }
+.slider b { color: var(--brass) }
+
+#remark { color: var(--muted-foreground); overflow-wrap: anywhere }
+strong { color: #ff9a85 }
+
+@media (max-width: 62rem) {
+  .fields { grid-template-columns: 2fr 1.4fr 1.4fr }
+}
+
+@media (max-width: 40rem) {
+  .fields { grid-template-columns: 1fr 1fr }
+  .formula:first-child, .slider { grid-column: 1 / -1 }
+}

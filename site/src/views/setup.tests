@@ -1,0 +1,68 @@
+import test_tabs { BrowserTab, css, wait }
+import ../helpers { open_page, press, totals, wheels }
+
+with test_tabs
+
+fn remark(tab: BrowserTab) -> Text { tab.texts(css("#remark")).join("") }
+
+test "a typed polynomial gets its starting differences" {
+  tab = open_page()
+  tab.type("Polynomial", "(x + 1)(x + 2)")
+  tab.type("First x", "3")
+  tab.type("Step", "2")
+
+  // At 1, 3 and 5 it's 6, 20 and 42.
+  expect totals(tab) == ["20", "22", "8"]
+  expect remark(tab) == "The engine is set for x² + 3x + 2, which takes 3 columns."
+}
+
+test "a negative difference goes on the wheels as its complement" {
+  tab = open_page()
+  tab.click("Thrown ball")
+  expect totals(tab) == ["0.000", "4.851", "−0.098"] and wheels(tab, 2) == "9999902"
+  expect tab.value("Step") == "0.1" and tab.value("Wheels after the point") == "3"
+  expect tab.texts(css("[aria-pressed=true]")) == ["Thrown ball"]
+  expect tab.texts(css(".place")) == ["×0.001", "×0.01", "×0.1", "×1", "×10", "×100", "×1000"]
+}
+
+test "a half-typed field is explained, and the engine keeps its place" {
+  tab = open_page()
+  press(tab, "Forward a turn")
+  tab.type("Step", "1/")
+  expect remark(tab).starts_with("Step: It needs a number or an x at the end.")
+  expect tab.attribute("Step", "aria-invalid") == "true" and totals(tab)[0] == "8"
+  tab.type("Step", "1/1")
+  expect tab.count(css("[aria-invalid=true]")) == 0 and totals(tab)[0] == "8"
+}
+
+test "a new polynomial stops the motor and starts a new table" {
+  tab = open_page()
+  tab.click("Run")
+  wait(5s)
+  tab.type("Polynomial", "5")
+  wait(5s)
+  expect totals(tab) == ["5"] and tab.is_disabled("Rewind")
+}
+
+test "changing the wheels keeps the row, and choosing the example again rewinds" {
+  tab = open_page()
+  press(tab, "Forward a turn", times: 4)
+  tab.type("Wheels per column", "2")
+  expect wheels(tab, 0) == "25"
+  tab.type("Wheels per column", "3")
+  expect wheels(tab, 0) == "125"
+  tab.click("Cubes")
+  expect wheels(tab, 0) == "0000001"
+}
+
+test "decimals that are squeezed out come back with the wheels" {
+  tab = open_page()
+  tab.click("Sines")
+  tab.type("Wheels per column", "1")
+  expect tab.texts(css(".slider b")) == ["1", "0", "0"] and tab.is_disabled("Decimals printed")
+  tab.type("Wheels per column", "9")
+  expect tab.texts(css(".slider b")) == ["9", "8", "5"]
+  expect tab.value("Wheels after the point") == "8" and tab.value("Decimals printed") == "5"
+  expect tab.count(css(".column[data-order='0'] .decimal")) == 5
+  expect tab.count(css(".column[data-order='0'] .unprinted")) == 3
+}
