@@ -26,13 +26,13 @@ main {
   background: none;
 }
 
-main > header { display: flex; flex-wrap: wrap; align-items: baseline; gap: 0.1rem 1.25rem }
+main > header { margin: 0; display: flex; flex-wrap: wrap; align-items: baseline; gap: 0.1rem 1.25rem }
 main > header p { color: var(--muted-foreground) }
 h1 { color: var(--brass); font-size: 1.9rem; font-weight: 600; letter-spacing: 0 }
 
 .bench {
   display: grid;
-  grid-template-columns: 15rem minmax(0, 1fr) minmax(21rem, 28%);
+  grid-template-columns: 15rem minmax(0, 1fr) minmax(23rem, 29%);
   align-items: start;
   gap: 1.5rem;
 }

@@ -2,6 +2,7 @@ import widgets/tooltips { Tooltips }
 import ./views/controls { Controls }
 import ./views/dial { Dial }
 import ./views/machine { Machine }
+import ./views/paper { Paper }
 import ./views/setup { Setup }
 
 view Page() {
@@ -14,6 +15,7 @@ view Page() {
     <div class="bench">
       <section class="drive" aria-label="Drive"><Dial/><Controls/></section>
       <section class="works" aria-label="Engine"><Machine/></section>
+      <Paper/>
     </div>
     <Tooltips/>
   </main>

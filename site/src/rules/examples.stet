@@ -22,6 +22,6 @@ pub table entries_for(example: Example) -> Entries {
   :ball   => Entries { polynomial: "49x - 4.9x^2", step: "0.1", wheels: 7, decimals: 3, places: 3 }
   :tight  => Entries { polynomial: "x^2", start: "28", wheels: 3 }
   :circle => Entries { polynomial: "3.14159265x^2", start: "1", step: "0.1", wheels: 8, decimals: 5, places: 2 }
-  :sine   => Entries { polynomial: "x - x^3/6 + x^5/120", step: "0.01", wheels: 9, decimals: 8, places: 5 }
+  :sine   => Entries { polynomial: "x - x^3/6 + x^5/120", step: "0.01", wheels: 12, decimals: 8, places: 5 }
   :full   => Entries { polynomial: "x^7", start: "20000", step: "17", wheels: 31 }
 }

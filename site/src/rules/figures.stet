@@ -14,12 +14,19 @@ pub fn fixed(units: Integer, places: Size) -> Text {
 }
 
 // The fewest places, from `least` to `most`, that show all of a number.
-pub fn places_for(number: Fraction, least: Size, most: Size) -> Size? {
+fn places_for(number: Fraction, least: Size, most: Size) -> Size? {
   for places in least..=most {
     if number.ends_within(places) { return places }
   }
 
   none
+}
+
+// The fewest places that show all of these numbers, or none if one has to be a ratio.
+pub fn shared_places(numbers: [Fraction]) -> Size? {
+  var places: Size = 0
+  for number in numbers { places = try places_for(number, places, longest_decimal) }
+  places
 }
 
 // The leading digits of a number, unrounded. It ends in "…" if there are more.
@@ -81,3 +88,5 @@ expect in_full(Fraction.of(6, 4)) == "1.5"
 expect in_full(Fraction.of(-8, 6)) == "−4/3"
 expect ratio(Fraction.of(0, 6)) == "0"
 expect [12, 3, 0, -2, -4].map(place_value) == ["10¹²", "1000", "1", "0.01", "10⁻⁴"]
+expect shared_places([Fraction.of(1, 4), Fraction.of(1, 2)]) == 2
+expect shared_places([Fraction.of(1), Fraction.of(4, 3)]) is none

@@ -10,7 +10,7 @@ const clearance = 16.0
 pub data Layout { columns: Int, wheels: Int }
 
 pub fn Layout.column_pitch(self) -> F64 { (580.0 / F64(@columns)).clamp(92.0, 160.0) }
-pub fn Layout.wheel_pitch(self) -> F64 { (320.0 / F64(@wheels)).clamp(22.0, 58.0) }
+pub fn Layout.wheel_pitch(self) -> F64 { (350.0 / F64(@wheels)).clamp(22.0, 58.0) }
 
 pub fn Layout.radius(self) -> F64 { @column_pitch() * 0.31 }
 pub fn Layout.gap(self) -> F64 { @column_pitch() - 2.0 * @radius() }

@@ -89,7 +89,7 @@ view Engraving(order: Int) {
   reading = shortened(
     figures.fixed(column.reading(workshop.tabulation.is_signed[order]), workshop.settings.decimals)
   )
-  size = min(19.0, 1.55 * @layout.column_pitch() / F64(reading.char_count()))
+  size = min(19.0, 1.45 * @layout.column_pitch() / F64(reading.char_count()))
 
   <g transform="translate({@layout.x(order)} {plate_height / 2.0})">
     <text class="name">{figures.column_name(order)}</text>

@@ -1,0 +1,69 @@
+// The printed table, beside the exact values.
+import icons { Icon }
+import extra/data_table
+import ../rules/examples { turns_in_table }
+import ../rules/printout { Line, lines_of, verdict_on }
+import ../workshop
+
+// About this many figures fit across the paper.
+const longest_line = 30
+
+live all_lines = lines_of(workshop.tabulation)
+live lines: List<Line> = @all_lines[..=workshop.turn]
+live first_marked = @all_lines.find_where(line => line.mark != :sound)
+
+pub view Paper() {
+  live columns = [
+    data_table.column("x", "x", sortable: false, numeric: true),
+    data_table.column("right", "Printed", sortable: false, numeric: true),
+    data_table.column("exact", "Exact", sortable: false, numeric: true),
+    data_table.column("note", "Check", sortable: false),
+  ]
+  live table = data_table.table(@lines, line => "{line.number}", @columns, is_paged: false)
+
+  <section class="output" aria-label="Printout">
+    <div class="paper light">
+      <h2>"A table of " <i>{workshop.settings.series.polynomial.written()}</i></h2>
+      <data_table.Table
+        table={@table}
+        label="The printed table"
+        cards={false}
+        class="sheet"
+        follow={workshop.turn}
+      >
+        view cell(line, field) { <Cell line={line} field={field}/> }
+      </data_table.Table>
+    </div>
+    <Skip/>
+    <p class="verdict">{verdict_on(@lines)}</p>
+  </section>
+}
+
+view Cell(line: Line, field: Str) {
+  is_long = line.x.size + line.right.size + line.wrong.size + line.exact.size > longest_line
+
+  match field {
+    "x" => <span class="x" class.long={is_long}>{line.x}</span>
+    "right" => <span class="printed" class.long={is_long}>
+      {line.right} if not line.wrong.is_empty() { <mark>{line.wrong}</mark> }
+    </span>
+    "exact" => <span class="exact" class.long={is_long}>{line.exact}</span>
+    else => <span class="note {line.mark.name}">{line.note}</span>
+  }
+}
+
+view Skip() {
+  marked_ahead = if @first_marked is some(turn) and turn > workshop.turn {
+    some(turn)
+  } else {
+    none
+  }
+
+  <button
+    disabled={workshop.turn == turns_in_table}
+    on.click={workshop.go_to(marked_ahead else turns_in_table)}
+  >
+    <Icon name={icons.skip_forward}/>
+    if marked_ahead is none { "Skip to the last row" } else { "Skip to the first spoiled row" }
+  </button>
+}
