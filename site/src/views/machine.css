@@ -10,8 +10,8 @@ svg { display: block; width: 100%; margin-inline: auto; user-select: none }
 .decimal { --rim: url(#steel) }
 .unprinted { --rim: url(#iron) }
 
-.pinion { opacity: 0.13 }
-.pinion.meshed { opacity: 1; filter: drop-shadow(0 0 4px var(--add)) }
+.pinion { --gear: #2e2a22 }
+.pinion.meshed { --gear: var(--add) }
 .arm { fill: #ffd9cf; stroke: var(--carry); stroke-width: 2; stroke-linejoin: round }
 .arrow { fill: #0d4a47 }
 

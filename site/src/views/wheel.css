@@ -1,5 +1,5 @@
 .rim { fill: var(--rim) }
-.gear { fill: url(#brass) }
+.gear { fill: var(--gear, url(#brass)) }
 .teeth { stroke: rgb(30 18 4 / 0.6) }
 
 .figure {
@@ -11,4 +11,4 @@
 }
 
 .flag { fill: #6d6a5f }
-.flag.lit { fill: var(--carry); filter: drop-shadow(0 0 4px var(--carry)) }
+.flag.lit { fill: var(--carry) }

@@ -18,7 +18,7 @@ pub view FigureWheel(layout: Layout, wheel: Wheel, next: Wheel, fraction: F64) {
       class="figure"
       class.reading={offset == 0}
       font-size={layout.figure_size()}
-      opacity={0.2 + 0.8 * (1.0 - (F64(offset) - turned).abs()).clamp(0.0, 1.0)}
+      fill-opacity={0.2 + 0.8 * (1.0 - (F64(offset) - turned).abs()).clamp(0.0, 1.0)}
       transform="translate({radius * angle.sin()} 0) scale({max(angle.cos(), 0.0)} 1)"
     >
       "{(wheel.digit + offset).floor_mod(10)}"
