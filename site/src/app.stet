@@ -1,4 +1,5 @@
 import widgets/tooltips { Tooltips }
+import ./views/caption { Caption }
 import ./views/controls { Controls }
 import ./views/dial { Dial }
 import ./views/machine { Machine }
@@ -14,7 +15,7 @@ view Page() {
     <Setup/>
     <div class="bench">
       <section class="drive" aria-label="Drive"><Dial/><Controls/></section>
-      <section class="works" aria-label="Engine"><Machine/></section>
+      <section class="works" aria-label="Engine"><Machine/><Caption/></section>
       <Paper/>
     </div>
     <Tooltips/>

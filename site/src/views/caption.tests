@@ -1,0 +1,56 @@
+import test_tabs { BrowserTab, css, wait }
+import ../helpers { open_page, press, wheels }
+
+with test_tabs
+
+fn said(tab: BrowserTab) -> Text { tab.texts(css(".comment")).join("") }
+fn counts(tab: BrowserTab) -> List<Text> { tab.texts(css(".tally b")) }
+
+test "the caption names the columns that each half adds" {
+  tab = open_page()
+  expect said(tab).starts_with("Ready")
+  press(tab, "Forward a click")
+  expect said(tab).starts_with("Adding Δ³ to Δ², Δ¹ to Result.")
+  press(tab, "Forward a click", times: 15)
+  expect said(tab).starts_with("Adding Δ² to Δ¹.")
+  press(tab, "Forward a click", times: 16)
+  expect said(tab).starts_with("Printing")
+}
+
+test "a long carry is counted one flag at a time" {
+  tab = open_page()
+  tab.click("Long carry")
+  press(tab, "Forward a turn", times: 2)
+  press(tab, "Forward a click", times: 9)
+  expect wheels(tab, 0) == "09999990" and counts(tab) == ["1", "0", "1"]
+  press(tab, "Forward a click", times: 3)
+  expect wheels(tab, 0) == "09990000" and counts(tab) == ["4", "3", "1"]
+  expect said(tab).starts_with("Carrying An arm knocks down the flag at ×1000,")
+  press(tab, "Forward a click", times: 4)
+  expect wheels(tab, 0) == "10000000" and counts(tab) == ["7", "7", "0"]
+  expect said(tab).starts_with("Carrying No flag is up")
+  press(tab, "Back a turn")
+  expect counts(tab) == ["0", "0", "0"]
+}
+
+test "the carry that's lost in an overflow is pointed out" {
+  tab = open_page()
+  tab.click("Overflow")
+  press(tab, "Forward a turn", times: 3)
+  press(tab, "Forward a click", times: 9)
+
+  // In 961 + 63, the units don't pass 9, and the tens do.
+  expect said(tab) == "Carrying There’s no flag at ×1, so the arms climb on."
+  press(tab, "Forward a click", times: 2)
+  expect said(tab).starts_with("Carrying A flag on the top wheel is cleared too")
+}
+
+test "a fast run gets one steady caption, until the paper ends" {
+  tab = open_page()
+  tab.type("Speed", "7")
+  tab.click("Run")
+  wait(1s)
+  expect said(tab).starts_with("Running")
+  wait(13s)
+  expect said(tab).starts_with("Finished") and counts(tab)[0] == counts(tab)[1]
+}
