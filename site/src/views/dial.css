@@ -16,7 +16,7 @@ text { text-anchor: middle; dominant-baseline: central }
 .spoke { fill: #6f5525 }
 .lever { fill: url(#steel) }
 .needle { fill: #fff }
-.knob { fill: #8c3f1d; stroke: #f0c9a0; stroke-width: 2; filter: drop-shadow(0 2px 4px #000) }
+.knob { fill: #8c3f1d; stroke: #f0c9a0; stroke-width: 2 }
 .dial:hover .knob, .dial.held .knob { fill: #b0522a }
 .cap { fill: var(--brass) }
 

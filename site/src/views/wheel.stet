@@ -8,11 +8,12 @@ pub view FigureWheel(layout: Layout, wheel: Wheel, next: Wheel, fraction: F64) {
   radius = layout.radius()
   height = layout.rim_height()
   turned = if next.digit == wheel.digit { 0.0 } else { fraction }
+  last_in_sight = if turned > 0.0 { 2 } else { 1 }
   lift = lift_of(wheel) + (lift_of(next) - lift_of(wheel)) * fraction
 
   <Teeth layout={layout} from={-radius - 2.0} to={radius + 2.0} turned={turned}/>
   <rect class="rim" x={-radius} y={-height / 2.0} width={2.0 * radius} height={height} rx="3"/>
-  for offset in -2..=2 {
+  for offset in -1..=last_in_sight {
     angle = (F64(offset) - turned) * tau / 10.0
     <text
       class="figure"
