@@ -38,3 +38,9 @@ h1 { color: var(--brass); font-size: 1.9rem; font-weight: 600; letter-spacing: 0
 }
 
 .drive, .works { display: grid; grid-template-columns: minmax(0, 1fr); gap: 0.75rem }
+
+.notes, .notes section { display: grid; grid-template-columns: minmax(0, 1fr); align-content: start }
+.notes { gap: 2.75rem; margin-top: 1.5rem; padding-top: 2rem; border-top: 1px solid var(--edge) }
+.notes section { gap: 0.75rem }
+.notes h2 { color: var(--brass); font: 600 1.4rem var(--font-heading) }
+.notes p { max-width: 48rem; color: var(--muted-foreground); font-size: 0.95rem }

@@ -5,6 +5,7 @@ import ./views/dial { Dial }
 import ./views/machine { Machine }
 import ./views/paper { Paper }
 import ./views/setup { Setup }
+import ./views/working { Working }
 
 view Page() {
   <main class="dark">
@@ -18,6 +19,7 @@ view Page() {
       <section class="works" aria-label="Engine"><Machine/><Caption/></section>
       <Paper/>
     </div>
+    <div class="notes"><Working/></div>
     <Tooltips/>
   </main>
 }

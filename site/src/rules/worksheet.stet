@@ -1,0 +1,74 @@
+// The table of differences that a human computer would work out by hand, to set the engine up.
+import big { Integer }
+import fields
+import ./figures
+import ./series { starting_row }
+import ./tabulation { Tabulation }
+
+// Exact differences are written to this many more places than the wheels have.
+const extra_places = 3
+
+pub type Emphasis = plain | chosen | setting | inexact
+pub data Cell { text: Text, emphasis: Emphasis = :plain }
+
+// There's a cell for each order of difference, as far as the line goes.
+pub data Line { id: Text, heading: Text, cells: List<Cell> }
+pub Line is fields.Fields
+
+pub fn worksheet_for(tabulation: Tabulation) -> List<Line> {
+  degree = tabulation.settings.series.polynomial.degree()
+  first = starting_row(degree)
+  var lines = List.filled_by(degree + 1, n => differences_at(tabulation, first + n, degree + 1 - n))
+  lines.push(Line {
+    id: "set",
+    heading: "Set on the wheels",
+    cells: List.filled_by(degree + 1, order => setting(tabulation, order)),
+  })
+
+  lines.push(Line {
+    id: "fit",
+    heading: "Fit",
+    cells: List.filled_by(degree + 1, order => fit(tabulation, order)),
+  })
+
+  lines
+}
+
+fn differences_at(tabulation: Tabulation, row: Int, count: Size) -> Line {
+  settings = tabulation.settings
+  cells = List.filled_by(count, order => Cell {
+    text: figures.expansion(
+      settings.series.difference(order, row),
+      0,
+      settings.decimals + extra_places,
+    ),
+    emphasis: if row == starting_row(order) { :chosen } else { :plain },
+  })
+
+  Line { id: "{row}", heading: "x = {figures.in_full(settings.series.x(row))}", cells }
+}
+
+fn setting(tabulation: Tabulation, order: Size) -> Cell {
+  Cell {
+    text: figures.fixed(reading(tabulation, order), tabulation.settings.decimals),
+    emphasis: :setting,
+  }
+}
+
+fn reading(tabulation: Tabulation, order: Size) -> Integer {
+  tabulation.engines[0].columns[order].reading(tabulation.is_signed[order])
+}
+
+fn fit(tabulation: Tabulation, order: Size) -> Cell {
+  settings = tabulation.settings
+  if reading(tabulation, order) != tabulation.engines[0].totals[order] {
+    return Cell { text: "top cut off", emphasis: :inexact }
+  }
+
+  exact = settings.series.difference(order, starting_row(order))
+  if exact.ends_within(settings.decimals) {
+    Cell { text: "exact" }
+  } else {
+    Cell { text: "rounded", emphasis: :inexact }
+  }
+}
