@@ -1,5 +1,6 @@
 import widgets/tooltips { Tooltips }
 import ./views/caption { Caption }
+import ./views/charts { Charts }
 import ./views/controls { Controls }
 import ./views/dial { Dial }
 import ./views/machine { Machine }
@@ -19,7 +20,7 @@ view Page() {
       <section class="works" aria-label="Engine"><Machine/><Caption/></section>
       <Paper/>
     </div>
-    <div class="notes"><Working/></div>
+    <div class="notes"><Charts/><Working/></div>
     <Tooltips/>
   </main>
 }

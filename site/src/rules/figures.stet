@@ -48,6 +48,14 @@ pub fn in_full(number: Fraction) -> Text {
   ratio(number)
 }
 
+// A number that's short enough to label a chart with.
+pub fn brief(number: Fraction) -> Text {
+  exponent = quotient(number.numerator, number.denominator).magnitude.decimal().size - 1
+  if exponent < 9 { return expansion(number, 0, 4) }
+  leading = Fraction(number.numerator, number.denominator.mul(power_of_ten(exponent)))
+  "{expansion(leading, 0, 2)} × 10{superscript(exponent)}"
+}
+
 pub fn ratio(number: Fraction) -> Text {
   lowest = number.reduced()
   top = fixed(lowest.numerator, 0)
@@ -90,3 +98,5 @@ expect ratio(Fraction.of(0, 6)) == "0"
 expect [12, 3, 0, -2, -4].map(place_value) == ["10¹²", "1000", "1", "0.01", "10⁻⁴"]
 expect shared_places([Fraction.of(1, 4), Fraction.of(1, 2)]) == 2
 expect shared_places([Fraction.of(1), Fraction.of(4, 3)]) is none
+expect brief(Fraction.of(-12_345_678_901)) == "−1.23… × 10¹⁰"
+expect brief(Fraction.of(245, 2)) == "122.5"

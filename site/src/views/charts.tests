@@ -1,0 +1,45 @@
+import test_tabs { BrowserTab, css }
+import ../helpers { open_page }
+
+with test_tabs
+
+// The charts' scales run from 182 at the bottom to 22 at the top.
+fn last_dot(tab: BrowserTab) -> Text? { tab.attribute(css(".dot:last-of-type"), "cy") }
+
+test "the dots follow the curve until the wheels overflow" {
+  tab = open_page()
+  tab.click("Overflow")
+  tab.type("First x", "0")
+  tab.click("Skip to the first spoiled row")
+  expect tab.texts(css(".scale"))[..2] == ["10000", "0"] and tab.is_visible("x from 0 to 100")
+  expect tab.count(css(".dot.sound")) == 32 and tab.count(css(".dot.overflowed")) == 1
+
+  // 32² is printed as 24, and the curve passes through 1024 and then 2500 at x = 50.
+  expect last_dot(tab) == "181.6"
+  points = tab.attribute(css(".curve"), "points") else ""
+  expect points.contains(" 168.6,165.6 ") and points.contains(" 260.0,142.0 ")
+}
+
+test "an exact table has no error bars" {
+  tab = open_page()
+  tab.click("Skip to the last row")
+  expect tab.is_visible("No error at all so far") and tab.count(css(".bar")) == 0
+}
+
+test "the error climbs by powers of ten toward the last printed place" {
+  tab = open_page()
+  tab.click("Circle areas")
+  tab.click("Skip to the first spoiled row")
+  expect tab.count(css(".bar.sound")) == 26 and tab.count(css(".bar.drifted")) == 1
+  expect tab.texts(css(".scale"))[2..] == ["0.1", "10⁻⁷ or less"]
+
+  // The error is 0.000720744 there, which is 3.858 of the scale's 6 steps up. The line is at 5.
+  expect tab.attribute(css(".bar.drifted"), "y2") == "79.1"
+  expect tab.attribute(css(".limit"), "y1") == "48.7"
+}
+
+test "a constant runs along the middle" {
+  tab = open_page()
+  tab.type("Polynomial", "0")
+  expect last_dot(tab) == "102.0"
+}
