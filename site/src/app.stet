@@ -1,15 +1,17 @@
 import widgets/tooltips { Tooltips }
+import ./keys
 import ./views/caption { Caption }
 import ./views/charts { Charts }
 import ./views/controls { Controls }
 import ./views/dial { Dial }
+import ./views/guide { Guide }
 import ./views/machine { Machine }
 import ./views/paper { Paper }
 import ./views/setup { Setup }
 import ./views/working { Working }
 
 view Page() {
-  <main class="dark">
+  <main class="dark" on.keydown={keys.hear(event)}>
     <header>
       <h1>"Cranking a Difference Engine"</h1>
       <p>"It can only add, and yet it prints a mathematical table."</p>
@@ -20,7 +22,7 @@ view Page() {
       <section class="works" aria-label="Engine"><Machine/><Caption/></section>
       <Paper/>
     </div>
-    <div class="notes"><Charts/><Working/></div>
+    <div class="notes"><Charts/><Working/><Guide/></div>
     <Tooltips/>
   </main>
 }

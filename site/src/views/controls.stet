@@ -1,5 +1,6 @@
 // Buttons that turn the crank for you.
 import icons { Icon }
+import ../keys
 import ../rules/crank { Direction, Stride }
 import ../workshop
 
@@ -50,6 +51,7 @@ pub view Controls() {
       "Speed"
       <input
         type="range"
+        on.keydown={keys.keep_arrows(event)}
         min="0"
         max="7"
         value={workshop.speed}

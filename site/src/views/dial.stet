@@ -29,6 +29,8 @@ pub view Dial() {
     aria-valuemax={turns_in_table}
     aria-valuenow={workshop.turn}
     aria-valuetext="Turn {workshop.turn}, click {workshop.click}"
+    on.keydown.up.prevent={workshop.aim(:forward, :click)}
+    on.keydown.down.prevent={workshop.aim(:back, :click)}
     on.pointerdown={
       if event.button != 0 { return }
       @hand = event.id

@@ -1,4 +1,5 @@
 // The examples, and the fields in which a visitor sets the engine up.
+import ../keys
 import ../rules/entries { Entries, mistake_in_number, mistake_in_polynomial }
 import ../rules/examples { Example, entries_for }
 import ../rules/formula { Mistake }
@@ -86,6 +87,7 @@ view Count(label: Str, count: Size, least: Size, most: Size, on.choose: Size) {
     <span>{label} <b>"{count}"</b></span>
     <input
       type="range"
+      on.keydown={keys.keep_arrows(event)}
       aria-label={label}
       min={least}
       max={most}

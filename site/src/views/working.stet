@@ -1,5 +1,6 @@
 // Shows where the starting differences come from.
 import extra/data_table
+import ../keys
 import ../rules/figures
 import ../rules/worksheet { Line, worksheet_for }
 import ../workshop
@@ -13,7 +14,7 @@ pub view Working() {
 
   live table = data_table.table(@lines, line => line.id, @columns)
 
-  <section class="working">
+  <section class="working" on.keydown={keys.keep_arrows(event)}>
     <h2>"Where the starting numbers come from"</h2>
     <p>
       "Work out a few values by hand. Subtract each from the one below it to get the first "
