@@ -2,6 +2,7 @@
 import icons { Icon }
 import ../keys
 import ../rules/crank { Direction, Stride }
+import ../sound
 import ../workshop
 
 pub view Controls() {
@@ -57,6 +58,15 @@ pub view Controls() {
         value={workshop.speed}
         on.input={workshop.set_speed(value)}
       />
+    </label>
+    <label>
+      <input
+        type="checkbox"
+        role="switch"
+        checked={sound.is_on}
+        on.change={sound.switch_to(checked)}
+      />
+      "Sound"
     </label>
   </div>
 }
