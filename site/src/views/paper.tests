@@ -29,7 +29,7 @@ test "an overflow is marked, and another wheel mends it" {
   tab.click("Overflow")
   tab.click("Skip to the first spoiled row")
   expect printout(tab)[3..] == ["31 | 961 | 961 | exact", "32 | 24 | 1024 | overflow"]
-  expect tab.texts(css("mark")) == ["24"] and tab.count(css(".overflowed")) == 1
+  expect tab.texts(css("mark")) == ["24"] and tab.count(css(".note.overflowed")) == 1
   expect verdict(tab).starts_with("1 of 5 rows is marked. At x = 32, the result ran out of wheels.")
   tab.type("Wheels per column", "4")
   expect printout(tab)[4] == "32 | 1024 | 1024 | exact" and tab.count(css("mark")) == 0
@@ -50,7 +50,7 @@ test "a drift is marked from its first false figure" {
     "2 | 2.1 | 2.0 | drift ↑",
   ]
 
-  expect tab.texts(css("mark")) == ["4", "1"] and tab.count(css(".drifted")) == 2
+  expect tab.texts(css("mark")) == ["4", "1"] and tab.count(css(".note.drifted")) == 2
   expect verdict(tab).starts_with("2 of 4 rows are marked. At x = 4/3, rounding in the setup")
 }
 
