@@ -42,5 +42,27 @@ h1 { color: var(--brass); font-size: 1.9rem; font-weight: 600; letter-spacing: 0
 .notes, .notes section { display: grid; grid-template-columns: minmax(0, 1fr); align-content: start }
 .notes { gap: 2.75rem; margin-top: 1.5rem; padding-top: 2rem; border-top: 1px solid var(--edge) }
 .notes section { gap: 0.75rem }
-.notes h2 { color: var(--brass); font: 600 1.4rem var(--font-heading) }
-.notes p { max-width: 48rem; color: var(--muted-foreground); font-size: 0.95rem }
+.notes h2 { margin: 0; color: var(--brass); font: 600 1.4rem var(--font-heading) }
+.notes p { margin: 0; max-width: 48rem; color: var(--muted-foreground); font-size: 0.95rem }
+
+/* The crank and the paper stay in sight beside a tall engine. */
+@media (min-width: 62.01rem) {
+  .drive, .output { position: sticky; top: 1rem }
+}
+
+@media (max-width: 75rem) {
+  .bench { grid-template-columns: 12rem minmax(0, 1fr) 20rem; gap: 1rem }
+}
+
+@media (max-width: 62rem) {
+  .bench { grid-template-columns: 14rem minmax(0, 1fr); gap: 1rem 1.5rem }
+  .output { grid-column: 1 / -1 }
+}
+
+@media (max-width: 44rem) {
+  main { gap: 0.6rem; padding: 0.75rem 0.75rem 2rem }
+  h1 { font-size: 1.45rem }
+  .bench { grid-template-columns: minmax(0, 1fr); gap: 0.75rem }
+  .works { order: -1 }
+  .drive { grid-template-columns: 1fr 1fr; align-items: center }
+}

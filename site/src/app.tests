@@ -44,3 +44,19 @@ test "the motor runs until it's paused" {
   press(tab, "Pause")
   expect totals(tab) == ["27", "37", "18", "6"] and tab.is_visible("Run")
 }
+
+test "the page fits a phone, even with the largest engine" {
+  tab = open_page()
+  tab.resize(360, 740)
+  for example in ["Cubes", "Sines", "Full size"] {
+    tab.click(example)
+    tab.click(css(".output > button"))
+    expect not tab.overflows_horizontally(css("html"))
+    expect not tab.overflows_horizontally(css(".sheet"))
+  }
+}
+
+test "random use never breaks the page" {
+  set_time_limit(120s)
+  open_page().run_random_steps(60)
+}

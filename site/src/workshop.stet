@@ -14,7 +14,7 @@ var series = entries_for(:cubes).series() else panic("the first example is unrea
 // Each notch doubles the speed, from 16 seconds a turn to 8 turns a second.
 pub type Speed = Int where 0 <= it <= 7
 pub var speed: Speed = 2
-live turns_a_second = F64(1 << @speed) / 16.0
+pub live turns_a_second = F64(1 << @speed) / 16.0
 
 pub live settings = @entries.settings_for(@series)
 pub live tabulation = tabulate(@settings, turns_in_table)

@@ -84,8 +84,8 @@ view ErrorChart() {
       />
     }
     <line class="limit" x2={width} y1={limit.to_fixed(1)} y2={limit.to_fixed(1)}/>
-    <text x={width / 2.0} y={limit - 5.0} text-anchor="middle">
-      "the last printed place, {figures.place_value(-workshop.settings.places)}"
+    <text x={width} y={top - 7.0} text-anchor="end">
+      "dashed: the last printed place, {figures.place_value(-workshop.settings.places)}"
     </text>
     if bars.all(bar => bar.height is none) {
       <text class="perfect" x={width / 2.0} y={bottom - 30.0} text-anchor="middle">

@@ -49,8 +49,9 @@ pub view Controls() {
       </button>
     </div>
     <label class="speed">
-      "Speed"
+      <span>"Speed" <small>{pace(workshop.turns_a_second)}</small></span>
       <input
+        aria-label="Speed"
         type="range"
         on.keydown={keys.keep_arrows(event)}
         min="0"
@@ -80,4 +81,12 @@ view StrideButton(direction: Direction, stride: Stride, label: Str, icon: icons.
   >
     <Icon name={icon}/>
   </button>
+}
+
+fn pace(turns_a_second: F64) -> Text {
+  if turns_a_second > 1.0 {
+    "{turns_a_second.to_fixed(0)} turns a second"
+  } else {
+    "{(1.0 / turns_a_second).to_fixed(0)} s a turn"
+  }
 }

@@ -59,7 +59,9 @@ test "a touch that's interrupted leaves the crank on a whole click" {
 
 test "the fastest motor makes eight turns a second" {
   tab = open_page()
+  expect tab.is_visible("4 s a turn")
   tab.type("Speed", "7")
+  expect tab.is_visible("8 turns a second")
   tab.click("Run")
   wait(2050ms)
   expect tab.texts(css(".count")) == ["16"]

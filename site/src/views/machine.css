@@ -1,5 +1,6 @@
-.machine { overflow-x: auto }
-svg { display: block; width: 100%; margin-inline: auto; user-select: none }
+/* An engine that has to scroll starts at its right end, where the result is. */
+.machine { overflow-x: auto; direction: rtl }
+svg { direction: ltr; display: block; width: 100%; margin-inline: auto; user-select: none }
 
 .plate { fill: url(#plate) }
 .shaft { fill: url(#iron) }

@@ -27,6 +27,13 @@ strong { color: #ff9a85 }
 }
 
 @media (max-width: 40rem) {
-  .fields { grid-template-columns: 1fr 1fr }
-  .formula:first-child, .slider { grid-column: 1 / -1 }
+  .setup { padding: 0.6rem }
+  .examples { flex-wrap: nowrap; overflow-x: auto }
+  .examples button { flex: none }
+  .fields { grid-template-columns: repeat(12, 1fr); gap: 0.5rem 0 }
+  label { padding-inline: 0.25rem }
+  .formula { grid-column: span 3 }
+  .formula:first-child { grid-column: span 6 }
+  .slider { grid-column: span 4; align-content: space-between }
+  .slider span { min-height: 2lh }
 }
