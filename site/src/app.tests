@@ -60,3 +60,19 @@ test "random use never breaks the page" {
   set_time_limit(120s)
   open_page().run_random_steps(60)
 }
+
+test "the engine marks a spoiled result as soon as its carries are done" {
+  tab = open_page()
+  tab.click("Overflow")
+  tab.click("Skip to the first spoiled row")
+  expect tab.texts(css(".alarm")) == ["overflow"]
+
+  // A turn is 27 clicks here, and the result is finished after 12 of them.
+  press(tab, "Back a click", times: 15)
+  expect totals(tab)[0] == "24" and tab.texts(css(".alarm")) == ["overflow"]
+  press(tab, "Back a turn")
+  expect totals(tab)[0] == "961" and tab.count(css(".alarm")) == 0
+  tab.click("Sines")
+  tab.click("Skip to the first spoiled row")
+  expect tab.texts(css(".alarm")) == ["drift"]
+}

@@ -1,6 +1,6 @@
 // The page's state: what's been entered, and where the crank is. All the rest is derived.
 import ./rules/crank { Crank, Direction, Stride }
-import ./rules/cycle { beat_at }
+import ./rules/cycle { beat_at, clicks_in_half }
 import ./rules/entries { Entries }
 import ./rules/examples { Example, entries_for, turns_in_table }
 import ./rules/tabulation { tabulate }
@@ -27,6 +27,10 @@ pub live fraction = @crank.position().fraction
 pub live beat = beat_at(@click, @settings.wheels)
 pub live columns = @tabulation.engines[@turn].partway(@click)
 pub live next_columns = @tabulation.engines[@turn].partway(@click + 1)
+
+// The result column is finished halfway through a turn, well before its row is printed.
+pub live row_on_wheels =
+  @tabulation.rows[if @click < clicks_in_half(@settings.wheels) { @turn } else { @turn + 1 }]
 
 // Whether the crank is at the top, between two turns.
 pub live is_resting = @click == 0 and @fraction == 0.0

@@ -1,6 +1,8 @@
 // The rows of a table in words and figures, as they go on the paper.
+import big { Integer }
 import fields
 import ./figures
+import ./fraction { power_of_ten }
 import ./row { Mark, Row }
 import ./tabulation { Tabulation }
 
@@ -64,7 +66,7 @@ fn note_on(row: Row) -> Text {
 }
 
 // A sentence or two on the lines that have been printed so far.
-pub fn verdict_on(lines: [Line]) -> Text {
+pub fn verdict_on(lines: [Line], tabulation: Tabulation) -> Text {
   marked = lines.filter(line => line.mark != :sound)
   first = marked.first() else {
     return if lines.size == 1 {
@@ -76,12 +78,25 @@ pub fn verdict_on(lines: [Line]) -> Text {
 
   count = "{marked.size} of {lines.size.with_noun("row")} {if marked.size == 1 { "is" } else { "are" }} marked."
   cause = if first.mark == :overflowed {
-    "the result ran out of wheels. It needs more before the point."
+    "the result ran out of wheels, which hold only {result_range(tabulation)}."
   } else {
     "rounding in the setup reached the printed figures. More wheels after the point hold it off."
   }
 
   "{count} At x = {first.x}, {cause}"
+}
+
+fn result_range(tabulation: Tabulation) -> Text {
+  settings = tabulation.settings
+  count = power_of_ten(settings.wheels)
+  lowest = if tabulation.is_signed[0] {
+    power_of_ten(settings.wheels - 1).mul_int(-5)
+  } else {
+    Integer.from_int(0)
+  }
+
+  highest = lowest.add(count).sub_int(1)
+  "{figures.fixed(lowest, settings.decimals)} to {figures.fixed(highest, settings.decimals)}"
 }
 
 expect split_at_error("0.2799", "0.2801") == ("0.2", "799")

@@ -16,6 +16,10 @@ svg { direction: ltr; display: block; width: 100%; margin-inline: auto; user-sel
 .arm { fill: #ffd9cf; stroke: var(--carry); stroke-width: 2; stroke-linejoin: round }
 .arrow { fill: #0d4a47 }
 
+.alarm rect { fill: #6b3d00 }
+.alarm.overflowed rect { fill: #a3150a }
+.alarm text { fill: #fff; font-size: 13px; font-weight: 700 }
+
 text { dominant-baseline: central; text-anchor: middle }
 .name { fill: #2a1c06; font: 700 19px var(--font-heading) }
 .total { fill: #1d1408; font-family: var(--font-mono); font-weight: 700 }

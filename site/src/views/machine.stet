@@ -26,6 +26,7 @@ pub view Machine() {
       <rect class="plate" width={width} height={plate_height} rx="6"/>
       <rect class="plate" y={@layout.floor()} width={width} height={plate_height} rx="6"/>
       for order in 0..workshop.columns.size { <Engraving order={order}/> }
+      <Warning/>
     </svg>
   </div>
 }
@@ -101,6 +102,20 @@ view Engraving(order: Int) {
         transform="translate({-@layout.column_pitch() / 2.0 - 6.0} 0)"
       />
     }
+  </g>
+}
+
+// A spoiled result is marked on the engine as well as on the paper.
+view Warning() {
+  mark = workshop.row_on_wheels.mark
+
+  if mark == :sound { return }
+
+  <g class="alarm {mark.name}" transform="translate({@layout.width() - 40.0} {plate_height / 2.0})">
+    <rect x="-35" y="-12" width="70" height="24" rx="12"/>
+    <text>
+      if mark == :overflowed { "overflow" } else { "drift" }
+    </text>
   </g>
 }
 

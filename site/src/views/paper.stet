@@ -35,7 +35,7 @@ pub view Paper() {
       </data_table.Table>
     </div>
     <Skip/>
-    <p class="verdict">{verdict_on(@lines)}</p>
+    <p class="verdict">{verdict_on(@lines, workshop.tabulation)}</p>
   </section>
 }
 

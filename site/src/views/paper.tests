@@ -30,7 +30,8 @@ test "an overflow is marked, and another wheel mends it" {
   tab.click("Skip to the first spoiled row")
   expect printout(tab)[3..] == ["31 | 961 | 961 | exact", "32 | 24 | 1024 | overflow"]
   expect tab.texts(css("mark")) == ["24"] and tab.count(css(".note.overflowed")) == 1
-  expect verdict(tab).starts_with("1 of 5 rows is marked. At x = 32, the result ran out of wheels.")
+  expect verdict(tab)
+    == "1 of 5 rows is marked. At x = 32, the result ran out of wheels, which hold only 0 to 999."
   tab.type("Wheels per column", "4")
   expect printout(tab)[4] == "32 | 1024 | 1024 | exact" and tab.count(css("mark")) == 0
 }
@@ -76,4 +77,14 @@ test "the largest engine is exact in all 31 figures" {
 
   // This is 20017 to the seventh, by Python.
   expect tab.texts(css(".printed")).last() == "1287635448336197810178469998673"
+}
+
+test "a table that goes negative overflows at half the range" {
+  tab = open_page()
+  tab.type("Polynomial", "-x^2")
+  tab.type("Wheels per column", "3")
+  tab.type("Wheels after the point", "1")
+  tab.click("Skip to the first spoiled row")
+  expect printout(tab)[6..] == ["7 | −49 | −49 | exact", "8 | 36 | −64 | overflow"]
+  expect verdict(tab).ends_with("which hold only −50.0 to 49.9.")
 }
