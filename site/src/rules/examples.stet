@@ -8,7 +8,7 @@ pub table Example | title: Str     | story: Str {
   cubes           | "Cubes"        | "Turn the crank, and 1, 8, 27 and 64 come out with no multiplying at all."
   primes          | "Primes"       | "A favorite of Babbage’s. Its first forty values are all prime."
   ripple          | "Long carry"   | "Watch the third turn, when a single carry ripples up through seven nines."
-  ball            | "Thrown ball"  | "A ball’s height. The wheels can’t go backward, so they add 9999.902 to take away 0.098."
+  ball            | "Thrown ball"  | "A ball’s height. The engine can only add, so it adds 9999.902 to take away 0.098."
   tight           | "Overflow"     | "Three wheels stop at 999, and the square of 32 is 1024."
   circle          | "Circle areas" | "The differences are rounded to fit the wheels, and each turn adds that error in again."
   sine            | "Sines"        | "A polynomial that hugs the sine curve. Add wheels after the point to keep it right for longer."

@@ -16,7 +16,7 @@ const digits = ascii_set("0123456789")
 
 pub table Mistake | advice: Str {
   empty           | "There’s nothing here yet."
-  unfinished      | "It needs a number or an x at the end."
+  unfinished      | "Something is missing at the end."
   unreadable      | "Use only numbers, x, brackets and + − * / ^."
   no_operator     | "A sign is missing before a number. For a power, write x^2."
   comma           | "Write decimals with a point, and no commas."

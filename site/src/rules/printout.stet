@@ -10,11 +10,13 @@ import ./tabulation { Tabulation }
 const extra_places = 3
 
 // The printed value is `right` and then `wrong`, which begins at its first false figure.
+// `correct` is what should have been printed.
 pub data Line {
   number: Int,
   x: Text,
   right: Text,
   wrong: Text,
+  correct: Text,
   exact: Text,
   mark: Mark,
   note: Text,
@@ -45,9 +47,10 @@ fn line_of(row: Row, number: Int, x: Str) -> Line {
   claim result.mark == row.mark
 
   printed = figures.fixed(row.printed, row.places)
-  (right, wrong) = split_at_error(printed, figures.fixed(row.correct, row.places))
+  correct = figures.fixed(row.correct, row.places)
+  (right, wrong) = split_at_error(printed, correct)
   exact = figures.expansion(row.exact, row.places, row.places + extra_places)
-  Line { number, x, right, wrong, exact, mark: row.mark, note: note_on(row) }
+  Line { number, x, right, wrong, correct, exact, mark: row.mark, note: note_on(row) }
 }
 
 fn split_at_error(printed: Str, correct: Str) -> (Text, Text) {
@@ -80,7 +83,8 @@ pub fn verdict_on(lines: [Line], tabulation: Tabulation) -> Text {
   cause = if first.mark == :overflowed {
     "the result ran out of wheels, which hold only {result_range(tabulation)}."
   } else {
-    "rounding in the setup reached the printed figures. More wheels after the point hold it off."
+    "rounding in the setup gave {first.right}{first.wrong} in place of {first.correct}."
+      + " More wheels after the point hold that off."
   }
 
   "{count} At x = {first.x}, {cause}"

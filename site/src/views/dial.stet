@@ -10,7 +10,7 @@ const ring_radius = 108.0
 const hub_share = 0.08
 
 pub view Dial() {
-  // Only the pointer that took hold turns the crank, so a second finger can't jerk it.
+  // Only the last pointer to take hold turns the crank, so two fingers can't jerk it to and fro.
   var hand: Int? = none
 
   fn release(event: PointerEvent) {

@@ -53,6 +53,7 @@ test "a drift is marked from its first false figure" {
 
   expect tab.texts(css("mark")) == ["4", "1"] and tab.count(css(".note.drifted")) == 2
   expect verdict(tab).starts_with("2 of 4 rows are marked. At x = 4/3, rounding in the setup")
+  expect verdict(tab).contains(" gave 1.4 in place of 1.3. ")
 }
 
 test "the paper scrolls to its newest row, right to the end of the table" {

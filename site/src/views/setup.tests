@@ -29,7 +29,7 @@ test "a half-typed field is explained, and the engine keeps its place" {
   tab = open_page()
   press(tab, "Forward a turn")
   tab.type("Step", "1/")
-  expect remark(tab).starts_with("Step: It needs a number or an x at the end.")
+  expect remark(tab).starts_with("Step: Something is missing at the end.")
   expect tab.attribute("Step", "aria-invalid") == "true" and totals(tab)[0] == "8"
   tab.type("Step", "1/1")
   expect tab.count(css("[aria-invalid=true]")) == 0 and totals(tab)[0] == "8"
