@@ -1,4 +1,5 @@
 // Sets the engine up for a polynomial, cranks it through a whole table, and checks each row.
+import big { Integer }
 import ./column { capacity, fits, shows }
 import ./cycle { WheelCount }
 import ./engine { Engine, after_turn, total_at }
@@ -71,11 +72,7 @@ pub fn tabulate(settings: Settings, turns: Size) -> Tabulation {
 fn goes_negative(engines: [Engine], order: Size) -> Bool {
   claim result == any engine in engines { total_at(engine.totals, order) < 0 }
 
-  for engine in engines {
-    if engine.totals[order].sign() < 0 { return true }
-  }
-
-  false
+  engines.any(engine => engine.totals[order].compare(Integer.from_int(0)) < 0)
 }
 
 // This is the only place where anything is rounded on its way into the engine.
