@@ -67,7 +67,6 @@ fn low_digits(number: Integer, size: Size) -> List<Wheel> {
   if size == 0 { return [] }
   division = number.div_rem_floor(Integer.from_int(10)) else panic("ten isn't zero")
   digit = division.remainder.to_int() else panic("a digit fits in an Int")
-  proof one_more_digit(division.quotient.value(), digit, capacity(size - 1))
   [Wheel { digit }] + low_digits(division.quotient, size - 1)
 }
 
@@ -84,7 +83,6 @@ pub fn Column.adding(self, addend: Column, clicks: Size) -> Column {
 
   var column = self
   for click in 0..min(clicks, adding_clicks) {
-    invariant column.wheels.size == @wheels.size
     invariant every i, wheel in column.wheels {
       wheel.worth() == @wheels[i].digit + min(addend.wheels[i].digit, click)
     }

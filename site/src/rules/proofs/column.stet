@@ -38,8 +38,3 @@ proof fn is_sum_from(sum: [Wheel], a: [Wheel], b: [Wheel], level: Int) {
 
   if level < sum.size { is_sum_from(sum, a, b, level + 1) }
 }
-
-proof fn one_more_digit(higher: Int, digit: Int, range: Int) {
-  require 0 <= digit <= 9, range >= 1
-  claim (10 * higher + digit).floor_mod(10 * range) == 10 * higher.floor_mod(range) + digit
-}

@@ -46,6 +46,7 @@ proof fn moves_on(engine: Engine, settings: Settings, order: Int, row: Int) {
   claim after_turn(engine.totals, order)
     == settings.series.difference_top(order, row + 1 - order / 2) * capacity(settings.decimals)
 
+  // A column's new total draws on itself and on at most the next two.
   is_true_at(engine, settings, order, row)
   is_true_at(engine, settings, order + 1, row)
   is_true_at(engine, settings, order + 2, row)
