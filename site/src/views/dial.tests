@@ -66,3 +66,15 @@ test "the fastest motor makes eight turns a second" {
   wait(2050ms)
   expect tab.texts(css(".count")) == ["16"]
 }
+
+test "the needle points at the stage that's lit" {
+  tab = open_page()
+
+  // The second carry takes clicks 25 to 31 of 35, and its label is at their middle.
+  sweep(tab, [0.0])
+  tab.pointer_down()
+  sweep(tab, [0.4, 28.5 / 35.0])
+  label = tab.bounding_box(css(".sector.current text"))
+  needle = tab.bounding_box(css(".needle"))
+  expect (needle.x - label.x).hypot(needle.y - label.y) < 30.0
+}
