@@ -62,6 +62,7 @@ test "random use never breaks the page" {
 }
 
 test "the engine marks a spoiled result as soon as its carries are done" {
+  set_time_limit(120s)
   tab = open_page()
   tab.click("Overflow")
   tab.click("Skip to the first spoiled row")

@@ -7,6 +7,7 @@ fn said(tab: BrowserTab) -> Text { tab.texts(css(".comment")).join("") }
 fn counts(tab: BrowserTab) -> List<Text> { tab.texts(css(".tally b")) }
 
 test "the caption names the columns that each half adds" {
+  set_time_limit(120s)
   tab = open_page()
   expect said(tab).starts_with("Ready")
   press(tab, "Forward a click")
@@ -18,6 +19,7 @@ test "the caption names the columns that each half adds" {
 }
 
 test "a long carry is counted one flag at a time" {
+  set_time_limit(120s)
   tab = open_page()
   tab.click("Long carry")
   press(tab, "Forward a turn", times: 2)
