@@ -51,9 +51,69 @@ pub spec fn Column.is_at_rest(self) -> Bool {
   every wheel in @wheels { not wheel.is_flagged }
 }
 
+// What's carried into a place when `a` and `b` are added on paper.
+spec fn carry_into(a: [Wheel], b: [Wheel], level: Int) -> Int {
+  require level <= a.size, level <= b.size
+  claim 0 <= result <= 1
+
+  if level <= 0 { return 0 }
+  (a[level - 1].digit + b[level - 1].digit + carry_into(a, b, level - 1)) / 10
+}
+
+// How many of the places below `level` carry, on paper.
+spec fn carries_below(a: [Wheel], b: [Wheel], level: Int) -> Int {
+  require level <= a.size, level <= b.size
+
+  if level <= 0 { 0 } else { carries_below(a, b, level - 1) + carry_into(a, b, level) }
+}
+
+// Whether each digit and flag is where it should be, `clicks` into adding `addend` to `start`.
+// A wheel gains one a click until it has had its neighbor's digit. It gains the carry from below
+// just before the arm reaches it, and then gives up its own ten.
+pub spec fn Column.is_partway(self, start: Column, addend: Column, clicks: Int) -> Bool {
+  (a, b, arm) = (start.wheels, addend.wheels, clicks - adding_clicks)
+  @wheels.size == a.size
+    and a.size == b.size
+    and arm <= a.size
+    and @carried == start.carried + carries_below(a, b, arm)
+    and every level, wheel in @wheels {
+      wheel.worth()
+        == a[level].digit
+          + min(b[level].digit, clicks)
+          + (if level <= arm { carry_into(a, b, level) } else { 0 })
+          - (if level < arm { 10 * carry_into(a, b, level + 1) } else { 0 })
+    }
+}
+
+// What someone who watches a column may see from one click to the next. `arm` is the level at which
+// the arm carries in that click, and is outside the column if it doesn't.
+pub spec fn Column.follows(self, before: Column, arm: Int) -> Bool {
+  is_carry = 0 <= arm < before.wheels.size and before.wheels[arm].is_flagged
+  @wheels.size == before.wheels.size
+    and @carried == before.carried + (if is_carry { 1 } else { 0 })
+    and every level, wheel in @wheels {
+      was = before.wheels[level]
+      has_turned = wheel.digit != was.digit
+      has_passed_nine = has_turned and was.digit == 9
+
+      // A wheel takes one step at most, and once the adding is over, only for a carry from below.
+      (if has_turned { wheel.digit == (was.digit + 1) % 10 })
+        and (if arm >= 0 { has_turned == (is_carry and level == arm + 1) })
+        // A flag goes up just as its wheel passes 9, and comes down just as the arm reaches it.
+        and wheel.is_flagged == (has_passed_nine or (was.is_flagged and level != arm))
+        and not (has_passed_nine and was.is_flagged)
+    }
+}
+
+pub proof fn one_click(before: Column, after: Column, start: Column, addend: Column, clicks: Int) {
+  require clicks >= 0
+  require before.is_partway(start, addend, clicks), after.is_partway(start, addend, clicks + 1)
+  claim after.follows(before, clicks - adding_clicks)
+}
+
 pub fn Column.new(number: Integer, size: Size) -> Column {
   claim result.wheels.size == size and result.is_at_rest()
-  claim shows(result.wheels, number.value())
+  claim shows(result.wheels, number.value()) and result.raised == 0
 
   Column { wheels: low_digits(number, size) }
 }
@@ -74,7 +134,7 @@ fn low_digits(number: Integer, size: Size) -> List<Wheel> {
 pub fn Column.adding(self, addend: Column, clicks: Size) -> Column {
   proved require @is_at_rest() and addend.wheels.size == @wheels.size
   proved require clicks <= adding_clicks + @wheels.size
-  claim result.wheels.size == @wheels.size
+  claim result.is_partway(self, addend, clicks)
   claim if clicks == adding_clicks + @wheels.size {
     result.is_at_rest()
       and result.raised == result.carried
@@ -93,6 +153,7 @@ pub fn Column.adding(self, addend: Column, clicks: Size) -> Column {
   if clicks < adding_clicks { return column }
   for level in 0..clicks - adding_clicks {
     invariant is_carried_to(column.wheels, @wheels, addend.wheels, level)
+    invariant column.carried == @carried + carries_below(@wheels, addend.wheels, level)
 
     column.carry(level)
   }

@@ -1,6 +1,6 @@
 // The columns side by side. Column 0 holds the result, and column k holds its kth difference.
 import big { Integer }
-import ./column { Column, shows }
+import ./column { Column, adding_clicks, one_click, shows }
 import ./cycle { Half, WheelCount, clicks_in_half, clicks_in_turn }
 
 // The engine between two additions. `totals` is what the columns would hold if they had no top.
@@ -29,6 +29,24 @@ pub spec fn total_at(totals: [Integer], order: Int) -> Int {
   if 0 <= order < totals.size { totals[order].value() } else { 0 }
 }
 
+// How far a column's own addition has got, `clicks` into a turn. The odd ones wait for the even.
+pub spec fn own_clicks(order: Int, clicks: Int, wheels: Int) -> Int {
+  if order % 2 == 0 { clicks } else { clicks - adding_clicks - wheels }
+}
+
+// Whether each column is at the right click of adding its neighbor, and the last one is untouched.
+pub spec fn are_partway(columns: [Column], engine: Engine, clicks: Int) -> Bool {
+  columns.size == engine.columns.size and every order, column in columns {
+    own = own_clicks(order, clicks, engine.wheels)
+    if order + 1 == columns.size or own < 0 {
+      column == engine.columns[order]
+    } else {
+      addend = if order % 2 == 0 { engine.columns[order + 1] } else { columns[order + 1] }
+      column.is_partway(engine.columns[order], addend, min(own, adding_clicks + engine.wheels))
+    }
+  }
+}
+
 pub fn Engine.new(totals: [Integer], wheels: WheelCount) -> Engine {
   claim result.wheels == wheels and result.totals == totals
 
@@ -46,11 +64,28 @@ pub fn Engine.turned(self) -> Engine {
 // The columns as they stand `clicks` into the next turn. Cranking backward just asks for an
 // earlier click, so it retraces the same states exactly.
 pub fn Engine.partway(self, clicks: Size) -> List<Column> {
-  claim if clicks == clicks_in_turn(@wheels) { result == @turned().columns }
+  claim are_partway(result, self, clicks)
+  claim if clicks >= 2 * (adding_clicks + @wheels) { result == @turned().columns }
 
   half = clicks_in_half(@wheels)
   if clicks < half { return @partway_through(:even, clicks) }
   @after_half(:even).partway_through(:odd, min(clicks - half, half))
+}
+
+// At every click of a turn, a flag goes up only as its wheel passes 9, and stays up until the arm
+// trades it for one step of the wheel above.
+pub proof fn Engine.each_click(self, clicks: Size, order: Size) {
+  require clicks < clicks_in_turn(@wheels), order < @columns.size
+
+  spec arm = own_clicks(order, clicks, @wheels) - adding_clicks
+  claim @partway(clicks + 1)[order].follows(@partway(clicks)[order], arm)
+
+  (before, after) = (@partway(clicks), @partway(clicks + 1))
+  own = own_clicks(order, clicks, @wheels)
+  if order + 1 < @columns.size and 0 <= own < adding_clicks + @wheels {
+    addend = if order % 2 == 0 { @columns[order + 1] } else { before[order + 1] }
+    one_click(before[order], after[order], @columns[order], addend, own)
+  }
 }
 
 fn Engine.after_half(self, half: Half) -> Engine {

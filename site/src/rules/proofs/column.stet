@@ -1,15 +1,6 @@
 // Why flags and delayed carries give the same digits as a sum that's done on paper.
 part of column
 
-// What's carried into a place when `a` and `b` are added on paper.
-spec fn carry_into(a: [Wheel], b: [Wheel], level: Int) -> Int {
-  require level <= a.size, level <= b.size
-  claim 0 <= result <= 1
-
-  if level <= 0 { return 0 }
-  (a[level - 1].digit + b[level - 1].digit + carry_into(a, b, level - 1)) / 10
-}
-
 // The wheels below the arm are finished, and those above it haven't had their carries yet.
 spec fn is_carried_to(sum: [Wheel], a: [Wheel], b: [Wheel], level: Int) -> Bool {
   sum.size == a.size and a.size == b.size and every i, wheel in sum {
