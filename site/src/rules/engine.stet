@@ -53,10 +53,16 @@ pub fn Engine.new(totals: [Integer], wheels: WheelCount) -> Engine {
   Engine { wheels, columns: totals.map(total => Column(total, wheels)), totals }
 }
 
+// Whether each column is what the last click of a turn leaves, and each total has had its addition.
+pub spec fn Engine.is_turn_after(self, before: Engine) -> Bool {
+  @wheels == before.wheels
+    and are_partway(@columns, before, 2 * (adding_clicks + @wheels))
+    and every order, total in @totals { total.value() == after_turn(before.totals, order) }
+}
+
 // The engine after one whole turn of the crank.
 pub fn Engine.turned(self) -> Engine {
-  claim result.wheels == @wheels and result.totals.size == @totals.size
-  claim every order, total in result.totals { total.value() == after_turn(@totals, order) }
+  claim result.is_turn_after(self)
 
   @after_half(:even).after_half(:odd)
 }

@@ -21,6 +21,29 @@ pub type Tabulation {
   pub readonly is_signed: List<Bool>,
   pub readonly rows: List<Row>,
 }
+  // Whatever the settings, the table comes from the starting differences by addition alone.
+  claim are_cranked(@engines, @settings)
+  claim @rows.size == @engines.size and @is_signed.size == @engines[0].columns.size
+  claim every n, row in @rows { is_checked(row, n, @engines[n], @settings, @is_signed[0]) }
+
+// Whether the engine holds the starting differences, each rounded to the wheels after the point.
+spec fn is_set_up(engine: Engine, settings: Settings) -> Bool {
+  every order, total in engine.totals {
+    is_nearest(
+      total.value(),
+      settings.series.difference_top(order, -(order / 2)) * capacity(settings.decimals),
+      settings.series.scale(),
+    )
+  }
+}
+
+// Whether the first engine is set up, and each later one is one turn on from the one before.
+spec fn are_cranked(engines: [Engine], settings: Settings) -> Bool {
+  engines.size >= 1
+    and is_set_up(engines[0], settings)
+    and (every engine in engines { is_built_for(engine, settings) })
+    and every n in 1..engines.size { engines[n].is_turn_after(engines[n - 1]) }
+}
 
 pub spec fn Settings.are_whole(self) -> Bool {
   @series.polynomial.denominator.value() == 1
@@ -33,6 +56,7 @@ pub spec fn Settings.are_whole(self) -> Bool {
 spec fn is_checked(row: Row, n: Int, engine: Engine, settings: Settings, is_signed: Bool) -> Bool {
   is_built_for(engine, settings)
     and shows(engine.columns[0].wheels, row.held.numerator.value())
+    and fits(row.held.numerator.value(), engine.wheels, is_signed)
     and row.held.denominator.value() == capacity(settings.decimals)
     and row.exact.numerator.value() == settings.series.value_top(n)
     and row.exact.denominator.value() == settings.series.scale()
@@ -49,19 +73,15 @@ spec fn is_exact_if_it_fits(row: Row, n: Int, settings: Settings, is_signed: Boo
 }
 
 pub fn tabulate(settings: Settings, turns: Size) -> Tabulation {
-  claim result.settings == settings
-  claim result.rows.size == turns + 1 and result.engines.size == turns + 1
-  claim result.is_signed.size == settings.series.polynomial.numerators.size
-  claim every n, row in result.rows {
-    is_checked(row, n, result.engines[n], settings, result.is_signed[0])
-  }
-
+  claim result.settings == settings and result.rows.size == turns + 1
   claim if settings.are_whole() {
     every n, row in result.rows { is_exact_if_it_fits(row, n, settings, result.is_signed[0]) }
   }
 
-  // A result that's never negative has the whole range of its wheels.
-  claim result.is_signed[0] == goes_negative(result.engines, 0)
+  // A column that's never negative has the whole range of its wheels.
+  claim every order, is_signed in result.is_signed {
+    is_signed == any engine in result.engines { total_at(engine.totals, order) < 0 }
+  }
 
   engines = crank(settings, turns)
   is_signed = List.filled_by(engines[0].columns.size, order => goes_negative(engines, order))
@@ -77,26 +97,21 @@ fn goes_negative(engines: [Engine], order: Size) -> Bool {
 
 // This is the only place where anything is rounded on its way into the engine.
 fn set_up(settings: Settings) -> Engine {
-  claim is_built_for(result, settings)
-  claim every order, total in result.totals {
-    is_nearest(
-      total.value(),
-      settings.series.difference_top(order, starting_row(order)) * capacity(settings.decimals),
-      settings.series.scale(),
-    )
-  }
+  claim is_built_for(result, settings) and is_set_up(result, settings)
 
   differences = settings.series.starting_differences()
   Engine(differences.map(difference => difference.rounded(settings.decimals)), settings.wheels)
 }
 
 fn crank(settings: Settings, turns: Size) -> List<Engine> {
-  claim result.size == turns + 1 and are_on_course(result, settings)
+  claim result.size == turns + 1 and are_cranked(result, settings)
+  claim are_on_course(result, settings)
 
   var engines: List<Engine> = [set_up(settings)]
   proof if settings.are_whole() { whole_scale(settings) }
   for turn in 0..turns {
-    invariant engines.size == turn + 1 and are_on_course(engines, settings)
+    invariant engines.size == turn + 1 and are_cranked(engines, settings)
+    invariant are_on_course(engines, settings)
 
     next = engines[turn].turned()
     proof if settings.are_whole() { stays_true(engines[turn], next, settings, turn) }

@@ -12,7 +12,7 @@ spec fn is_true(engine: Engine, settings: Settings, row: Int) -> Bool {
 
 spec fn are_on_course(engines: [Engine], settings: Settings) -> Bool {
   every n, engine in engines {
-    is_built_for(engine, settings) and if settings.are_whole() { is_true(engine, settings, n) }
+    if settings.are_whole() { is_true(engine, settings, n) }
   }
 }
 
