@@ -4,6 +4,7 @@
 import big { Integer }
 import ./fraction { Fraction }
 import ./polynomial { Polynomial }
+import ./proofs/arithmetic { divides_back, multiple_plus, multiple_times }
 
 part proofs/series
 
@@ -26,6 +27,8 @@ pub spec fn horner(coefficients: [Integer], top: Int, bottom: Int) -> Int {
 }
 
 pub spec fn Series.scale(self) -> Int {
+  claim result > 0
+
   @polynomial.denominator.value() * @x_bottom().power(@polynomial.numerators.size)
 }
 
@@ -48,6 +51,61 @@ pub proof fn Series.differences_end(self, order: Int, row: Int) {
 
   is_tail_difference(self, order, row)
   tail_differences_end(self, 0, order, row)
+}
+
+// Whether the starting differences are all whole numbers. The coefficients needn't be.
+pub spec fn Series.is_whole(self) -> Bool {
+  every order in 0..@polynomial.numerators.size {
+    @difference_top(order, -(order / 2)) % @scale() == 0
+  }
+}
+
+// Whole starting differences give whole differences in every later row, and so whole values.
+pub proof fn Series.stays_whole(self, order: Int, row: Int) {
+  require @is_whole(), order >= 0, row >= 0
+  decreases row
+  claim @difference_top(order, row - order / 2) % @scale() == 0
+
+  if order >= @polynomial.numerators.size {
+    @differences_end(order, row - order / 2)
+  } else if row > 0 {
+    @stays_whole(order, row - 1)
+    @stays_whole(order + 1, row - 1)
+    @stays_whole(order + 2, row - 1)
+    at = row - 1 - order / 2
+    if order % 2 == 1 {
+      multiple_plus(
+        @difference_top(order + 1, at - 1),
+        @difference_top(order + 2, at - 1),
+        @scale(),
+      )
+    }
+
+    multiple_plus(@difference_top(order, at), @difference_top(order + 1, at), @scale())
+  }
+}
+
+// Whole coefficients, a whole first x and a whole step give whole starting differences.
+pub proof fn Series.whole_entries_are_whole(self) {
+  require every top in @polynomial.numerators { top.value() % @polynomial.denominator.value() == 0 }
+  require @start.numerator.value() % @start.denominator.value() == 0
+  require @step.numerator.value() % @step.denominator.value() == 0
+  claim @is_whole()
+
+  prove every order in 0..@polynomial.numerators.size {
+    @difference_top(order, -(order / 2)) % @scale() == 0
+  } by {
+    whole_difference(self, order, -(order / 2))
+  }
+}
+
+// So does x(x + 1)/2 from 0 in steps of 1, though its coefficients are halves.
+pub proof fn Series.triangles_are_whole(self) {
+  require @polynomial.numerators.map(it => it.value()) == [0, 1, 1]
+  require @polynomial.denominator.value() == 2
+  require @start.numerator.value() == 0, @start.denominator.value() == 1
+  require @step.numerator.value() == 1, @step.denominator.value() == 1
+  claim @is_whole()
 }
 
 pub fn Series.x(self, row: Int) -> Fraction {

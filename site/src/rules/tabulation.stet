@@ -4,8 +4,9 @@ import ./column { capacity, fits, shows }
 import ./cycle { WheelCount }
 import ./engine { Engine, after_turn, total_at }
 import ./fraction { Fraction, is_nearest }
-import ./row { Row }
-import ./series { Series, starting_row }
+import ./proofs/arithmetic { divides_back, multiple_times, nearest_is_unique, nearest_to_whole }
+import ./row { Row, rounds_to }
+import ./series { Series }
 
 part proofs/tabulation
 
@@ -45,10 +46,11 @@ spec fn are_cranked(engines: [Engine], settings: Settings) -> Bool {
     and every n in 1..engines.size { engines[n].is_turn_after(engines[n - 1]) }
 }
 
-pub spec fn Settings.are_whole(self) -> Bool {
-  @series.polynomial.denominator.value() == 1
-    and @series.start.denominator.value() == 1
-    and @series.step.denominator.value() == 1
+// Whether the starting differences all fit the wheels after the point, with nothing to round.
+pub spec fn Settings.need_no_rounding(self) -> Bool {
+  every order in 0..@series.polynomial.numerators.size {
+    (@series.difference_top(order, -(order / 2)) * capacity(@decimals)) % @series.scale() == 0
+  }
 }
 
 // Whether the row puts the number on the result wheels beside the polynomial's true value, and is
@@ -64,18 +66,35 @@ spec fn is_checked(row: Row, n: Int, engine: Engine, settings: Settings, is_sign
     and (row.mark == :overflowed) == not fits(engine.totals[0].value(), engine.wheels, is_signed)
 }
 
-// Whether the row is the polynomial's value exactly, and unmarked, if the wheels have room for it.
-spec fn is_exact_if_it_fits(row: Row, n: Int, settings: Settings, is_signed: Bool) -> Bool {
-  value = settings.series.value_top(n)
-  if fits(value * capacity(settings.decimals), settings.wheels, is_signed) {
-    row.printed.value() == value * capacity(settings.places) and row.mark == :sound
-  }
+// Whether the result wheels have room for the polynomial's true value in a row.
+spec fn has_room(settings: Settings, n: Int, is_signed: Bool) -> Bool {
+  units = settings.series.value_top(n) * capacity(settings.decimals) / settings.series.scale()
+  fits(units, settings.wheels, is_signed)
+}
+
+// Whether the printed number is the polynomial's value itself, and not just a rounding of it.
+spec fn is_exact(row: Row, n: Int, settings: Settings) -> Bool {
+  row.printed.value() * settings.series.scale()
+    == settings.series.value_top(n) * capacity(settings.places)
 }
 
 pub fn tabulate(settings: Settings, turns: Size) -> Tabulation {
   claim result.settings == settings and result.rows.size == turns + 1
-  claim if settings.are_whole() {
-    every n, row in result.rows { is_exact_if_it_fits(row, n, settings, result.is_signed[0]) }
+
+  // With whole starting differences and enough wheels, a row is exact and unmarked.
+  claim if settings.series.is_whole() {
+    every n, row in result.rows {
+      if has_room(settings, n, result.is_signed[0]) {
+        is_exact(row, n, settings) and row.mark == :sound
+      }
+    }
+  }
+
+  // Only rounding in the setup makes a table drift.
+  claim if settings.need_no_rounding() {
+    every n, row in result.rows {
+      row.mark == if has_room(settings, n, result.is_signed[0]) { :sound } else { :overflowed }
+    }
   }
 
   // A column that's never negative has the whole range of its wheels.
@@ -86,6 +105,7 @@ pub fn tabulate(settings: Settings, turns: Size) -> Tabulation {
   engines = crank(settings, turns)
   is_signed = List.filled_by(engines[0].columns.size, order => goes_negative(engines, order))
   rows = List.filled_by(engines.size, n => print(settings, engines[n], is_signed[0], n))
+  proof if settings.series.is_whole() { whole_needs_no_rounding(settings) }
   Tabulation { settings, engines, is_signed, rows }
 }
 
@@ -108,13 +128,13 @@ fn crank(settings: Settings, turns: Size) -> List<Engine> {
   claim are_on_course(result, settings)
 
   var engines: List<Engine> = [set_up(settings)]
-  proof if settings.are_whole() { whole_scale(settings) }
+  proof if settings.need_no_rounding() { starts_true(engines[0], settings) }
   for turn in 0..turns {
     invariant engines.size == turn + 1 and are_cranked(engines, settings)
     invariant are_on_course(engines, settings)
 
     next = engines[turn].turned()
-    proof if settings.are_whole() { stays_true(engines[turn], next, settings, turn) }
+    proof if settings.need_no_rounding() { stays_true(engines[turn], next, settings, turn) }
     engines.push(next)
   }
 
@@ -124,17 +144,28 @@ fn crank(settings: Settings, turns: Size) -> List<Engine> {
 fn print(settings: Settings, engine: Engine, is_signed: Bool, n: Size) -> Row {
   proved require is_built_for(engine, settings)
   claim is_checked(result, n, engine, settings, is_signed)
-  claim if settings.are_whole() and is_true(engine, settings, n) {
-    is_exact_if_it_fits(result, n, settings, is_signed)
+  claim if is_true(engine, settings, n) {
+    result.mark == if has_room(settings, n, is_signed) { :sound } else { :overflowed }
   }
+
+  claim if settings.series.is_whole() and result.mark == :sound { is_exact(result, n, settings) }
 
   reading = engine.columns[0].reading(is_signed)
   has_overflowed = reading.compare(engine.totals[0]) != 0
   held = Fraction.decimal(reading, settings.decimals)
   row = Row(settings.series.value(n), held, settings.places, has_overflowed)
-  proof if settings.are_whole() and is_true(engine, settings, n) and not has_overflowed {
-    whole_scale(settings)
-    prints_whole(row, capacity(settings.decimals))
+  proof if is_true(engine, settings, n) {
+    divides_back(
+      engine.totals[0].value(),
+      settings.series.value_top(n) * capacity(settings.decimals),
+      settings.series.scale(),
+    )
+    if not has_overflowed { rounds_alike(row) }
+  }
+
+  proof if settings.series.is_whole() {
+    settings.series.stays_whole(0, n)
+    whole_is_kept(row.exact, row.places, row.correct)
   }
 
   row

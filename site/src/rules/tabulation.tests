@@ -45,6 +45,13 @@ test "a third that's set as 0.33 falls behind by one part in three hundred at ea
   expect figures.ratio(rows[8].error()) == "−2/75"
 }
 
+test "the triangular numbers are exact until they outgrow the wheels, though they have halves" {
+  for n, row in table_of(series_of("x(x + 1)/2", "0", "1"), 3, 0, 0, 50) {
+    expect row.printed.to_int() == n * (n + 1) / 2 % 1000
+    expect row.mark == if n <= 44 { :sound } else { :overflowed }
+  }
+}
+
 type Small = Int where -9 <= it <= 9
 
 test "whole-number settings agree with ordinary arithmetic" (

@@ -57,3 +57,49 @@ proof fn tail_differences_end(series: Series, from: Int, order: Int, row: Int) {
     tail_differences_end(series, from, order - 1, row + 1)
   }
 }
+
+proof fn whole_difference(series: Series, order: Int, row: Int) {
+  spec polynomial = series.polynomial
+
+  require every top in polynomial.numerators { top.value() % polynomial.denominator.value() == 0 }
+  require series.start.numerator.value() % series.start.denominator.value() == 0
+  require series.step.numerator.value() % series.step.denominator.value() == 0
+  decreases order
+
+  claim series.difference_top(order, row) % series.scale() == 0
+
+  if order > 0 {
+    whole_difference(series, order - 1, row)
+    whole_difference(series, order - 1, row + 1)
+    multiple_plus(
+      series.difference_top(order - 1, row + 1),
+      series.difference_top(order - 1, row),
+      series.scale(),
+    )
+  } else {
+    x = series.start.numerator.value() / series.start.denominator.value()
+      + row * (series.step.numerator.value() / series.step.denominator.value())
+    prove series.x_top(row) == x * series.x_bottom()
+    whole_horner(polynomial.numerators, polynomial.denominator.value(), x, series.x_bottom())
+  }
+}
+
+proof fn whole_horner(coefficients: [Integer], denominator: Int, x: Int, bottom: Int) {
+  require denominator > 0, bottom > 0
+  require every top in coefficients { top.value() % denominator == 0 }
+
+  spec scale = denominator * bottom.power(coefficients.size)
+  claim scale > 0 and horner(coefficients, x * bottom, bottom) % scale == 0
+
+  if coefficients.size > 0 {
+    whole_horner(coefficients[1..], denominator, x, bottom)
+    tail_scale = denominator * bottom.power(coefficients.size - 1)
+    tail = horner(coefficients[1..], x * bottom, bottom) / tail_scale
+    prove scale == tail_scale * bottom
+    divides_back(
+      coefficients[0].value() / denominator + x * tail,
+      horner(coefficients, x * bottom, bottom),
+      scale,
+    )
+  }
+}

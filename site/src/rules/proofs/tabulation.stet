@@ -1,29 +1,52 @@
-// Why whole-number settings give an exact table.
+// Why a table is exact if nothing was rounded in the setup.
 part of tabulation
 
 // Whether the engine's totals are the true differences for a row.
 spec fn is_true(engine: Engine, settings: Settings, row: Int) -> Bool {
   every order, total in engine.totals {
-    total.value()
-      == settings.series.difference_top(order, row + starting_row(order))
-        * capacity(settings.decimals)
+    total.value() * settings.series.scale()
+      == settings.series.difference_top(order, row - order / 2) * capacity(settings.decimals)
   }
 }
 
 spec fn are_on_course(engines: [Engine], settings: Settings) -> Bool {
   every n, engine in engines {
-    if settings.are_whole() { is_true(engine, settings, n) }
+    if settings.need_no_rounding() { is_true(engine, settings, n) }
   }
 }
 
-proof fn whole_scale(settings: Settings) {
-  require settings.are_whole()
-  claim settings.series.scale() == 1
+proof fn whole_needs_no_rounding(settings: Settings) {
+  require settings.series.is_whole()
+  claim settings.need_no_rounding()
 
-  power_of_one(settings.series.polynomial.numerators.size)
+  spec series = settings.series
+  prove every order in 0..series.polynomial.numerators.size {
+    (series.difference_top(order, -(order / 2)) * capacity(settings.decimals)) % series.scale() == 0
+  } by {
+    multiple_times(
+      series.difference_top(order, -(order / 2)),
+      capacity(settings.decimals),
+      series.scale(),
+    )
+  }
 }
 
-proof fn power_of_one(n: Int) { claim Int(1).power(n) == 1 }
+proof fn starts_true(engine: Engine, settings: Settings) {
+  require is_built_for(engine, settings), is_set_up(engine, settings), settings.need_no_rounding()
+  claim is_true(engine, settings, 0)
+
+  spec series = settings.series
+  prove every order, total in engine.totals {
+    total.value() * series.scale()
+      == series.difference_top(order, -(order / 2)) * capacity(settings.decimals)
+  } by {
+    nearest_to_whole(
+      total.value(),
+      series.difference_top(order, -(order / 2)) * capacity(settings.decimals),
+      series.scale(),
+    )
+  }
+}
 
 // A turn takes the true differences for one row to those for the next.
 proof fn stays_true(engine: Engine, next: Engine, settings: Settings, row: Int) {
@@ -34,7 +57,7 @@ proof fn stays_true(engine: Engine, next: Engine, settings: Settings, row: Int) 
   claim is_true(next, settings, row + 1)
 
   prove every order in 0..next.totals.size {
-    after_turn(engine.totals, order)
+    after_turn(engine.totals, order) * settings.series.scale()
       == settings.series.difference_top(order, row + 1 - order / 2) * capacity(settings.decimals)
   } by {
     moves_on(engine, settings, order, row)
@@ -43,7 +66,7 @@ proof fn stays_true(engine: Engine, next: Engine, settings: Settings, row: Int) 
 
 proof fn moves_on(engine: Engine, settings: Settings, order: Int, row: Int) {
   require is_built_for(engine, settings), is_true(engine, settings, row), 0 <= order
-  claim after_turn(engine.totals, order)
+  claim after_turn(engine.totals, order) * settings.series.scale()
     == settings.series.difference_top(order, row + 1 - order / 2) * capacity(settings.decimals)
 
   // A column's new total draws on itself and on at most the next two.
@@ -55,15 +78,35 @@ proof fn moves_on(engine: Engine, settings: Settings, order: Int, row: Int) {
 // The columns that the engine hasn't got would all hold zero.
 proof fn is_true_at(engine: Engine, settings: Settings, order: Int, row: Int) {
   require is_built_for(engine, settings), is_true(engine, settings, row), 0 <= order
-  claim total_at(engine.totals, order)
+  claim total_at(engine.totals, order) * settings.series.scale()
     == settings.series.difference_top(order, row - order / 2) * capacity(settings.decimals)
 
   if order >= engine.totals.size { settings.series.differences_end(order, row - order / 2) }
 }
 
-proof fn prints_whole(row: Row, unit: Int) {
-  require row.exact.denominator.value() == 1, row.held.denominator.value() == unit
-  require row.held.numerator.value() == row.exact.numerator.value() * unit
-  claim row.printed.value() == row.exact.numerator.value() * capacity(row.places)
-  claim row.correct.value() == row.printed.value()
+proof fn rounds_alike(row: Row) {
+  require row.held.numerator.value() * row.exact.denominator.value()
+    == row.exact.numerator.value() * row.held.denominator.value()
+  claim row.printed.value() == row.correct.value()
+
+  nearest_is_unique(
+    row.printed.value(),
+    row.held.numerator.value() * capacity(row.places),
+    row.held.denominator.value(),
+    row.correct.value(),
+    row.exact.numerator.value() * capacity(row.places),
+    row.exact.denominator.value(),
+  )
+}
+
+proof fn whole_is_kept(number: Fraction, places: Int, units: Integer) {
+  spec top = number.numerator.value()
+  spec bottom = number.denominator.value()
+
+  require top % bottom == 0, rounds_to(number, places, units)
+
+  claim units.value() * bottom == top * capacity(places)
+
+  multiple_times(top, capacity(places), bottom)
+  nearest_to_whole(units.value(), top * capacity(places), bottom)
 }
