@@ -1,20 +1,90 @@
 // How numbers are written on the page.
 import big { Integer }
+import ./column { capacity }
 import ./fraction { Fraction, power_of_ten, quotient }
+import ./proofs/arithmetic { divides_back, multiple_times }
+
+part proofs/figures
 
 // A number that needs more decimal places than this is written as a ratio.
 const longest_decimal = 40
 
+// How a count of the last decimal place is written.
+pub spec fn numeral(units: Int, places: Int) -> [u8] {
+  require places >= 0
+
+  digits = zero_padded(max(units, -units), places + 1)
+  point = digits.size - places
+  minus_if(units < 0) + if places == 0 { digits } else { digits[..point] + "." + digits[point..] }
+}
+
+spec fn minus_if(is_negative: Bool) -> [u8] {
+  if is_negative { "−".bytes } else { [] }
+}
+
+// What a visitor takes some figures to mean, as a count of their last place. It's none unless they
+// are digits with `places` of them after a point, and perhaps a minus sign.
+pub spec fn read_back(text: [u8], places: Int) -> Int? {
+  require places >= 0
+
+  is_negative = text.starts_with("−")
+  body = if is_negative { text["−".size..] } else { text }
+  point = body.size - places - 1
+  if places > 0 and (point < 1 or body[point] != '.') { return none }
+  digits = if places == 0 { body } else { body[..point] + body[point + 1..] }
+  if digits.size == 0 or any digit in digits { digit_of(digit) >= 10 } { return none }
+  if is_negative { -value_of_digits(digits, 10) } else { value_of_digits(digits, 10) }
+}
+
+// Whether the text is all of a number, to this many decimal places.
+pub spec fn is_in_decimals(text: [u8], number: Fraction, places: Int) -> Bool {
+  places >= 0
+    and number.has_decimal(places)
+    and text
+      == numeral(number.numerator.value() * capacity(places) / number.denominator.value(), places)
+}
+
+// Whether the text is a number in full, or else its first `most` decimals and a sign of more.
+pub spec fn is_expansion(text: [u8], number: Fraction, least: Int, most: Int) -> Bool {
+  require most >= 0
+
+  (top, bottom) = (number.numerator.value(), number.denominator.value())
+  if number.has_decimal(most) {
+    any places in least..=most { is_in_decimals(text, number, places) }
+  } else {
+    text == minus_if(top < 0) + numeral(max(top, -top) * capacity(most) / bottom, most) + "…"
+  }
+}
+
+pub spec fn is_ratio(text: [u8], number: Fraction) -> Bool {
+  any same: Fraction { same.equals(number) and text == top_over_bottom(same) }
+}
+
+spec fn top_over_bottom(number: Fraction) -> [u8] {
+  (top, bottom) = (numeral(number.numerator.value(), 0), number.denominator.value())
+  if bottom == 1 { top } else { top + "/" + numeral(bottom, 0) }
+}
+
 // A count of the last place, with its decimal point, so -5 to two places is "−0.05".
 pub fn fixed(units: Integer, places: Size) -> Text {
+  claim result == numeral(units.value(), places)
+  claim read_back(result, places) == some(units.value())
+
+  proof reads_back(units.value(), places)
+  proof one_byte_each(decimal(units.magnitude.value()))
   digits = units.magnitude.decimal().pad_start(places + 1, '0')
+  prove digits == zero_padded(max(units.value(), -units.value()), places + 1)
   point = digits.size - places
   sign = if units.negative { "−" } else { "" }
+  prove sign == minus_if(units.value() < 0)
   if places == 0 { "{sign}{digits}" } else { "{sign}{digits[..point]}.{digits[point..]}" }
 }
 
 // The fewest places, from `least` to `most`, that show all of a number.
 fn places_for(number: Fraction, least: Size, most: Size) -> Size? {
+  claim if result is some(places) { least <= places <= most and number.has_decimal(places) }
+  claim if result is none and least <= most { not number.has_decimal(most) }
+
   for places in least..=most {
     if number.ends_within(places) { return places }
   }
@@ -24,15 +94,48 @@ fn places_for(number: Fraction, least: Size, most: Size) -> Size? {
 
 // The fewest places that show all of these numbers, or none if one has to be a ratio.
 pub fn shared_places(numbers: [Fraction]) -> Size? {
+  claim if result is some(places) {
+    every number in numbers { number.has_decimal(places) }
+  }
+
   var places: Size = 0
-  for number in numbers { places = try places_for(number, places, longest_decimal) }
+  for done, number in numbers {
+    invariant every earlier in numbers[..done] { earlier.has_decimal(places) }
+
+    more = try places_for(number, places, longest_decimal)
+    prove every earlier in numbers[..done] { earlier.has_decimal(more) } by {
+      has_longer_decimal(earlier, places, more)
+    }
+
+    places = more
+  }
+
   places
+}
+
+// A number to some decimal places, which is all of it if it ends within them.
+pub fn in_decimals(number: Fraction, places: Size) -> Text {
+  claim if number.has_decimal(places) { is_in_decimals(result, number, places) }
+
+  units = number.rounded(places)
+  proof if number.has_decimal(places) {
+    divides_back(
+      units.value(),
+      number.numerator.value() * capacity(places),
+      number.denominator.value(),
+    )
+  }
+
+  fixed(units, places)
 }
 
 // The leading digits of a number, unrounded. It ends in "…" if there are more.
 pub fn expansion(number: Fraction, least: Size, most: Size) -> Text {
+  claim if least <= most { is_expansion(result, number, least, most) }
+
   if places_for(number, least, most) is some(places) {
-    return fixed(number.rounded(places), places)
+    proof has_longer_decimal(number, places, most)
+    return in_decimals(number, places)
   }
 
   leading = quotient(number.numerator.abs().mul(power_of_ten(most)), number.denominator)
@@ -41,9 +144,7 @@ pub fn expansion(number: Fraction, least: Size, most: Size) -> Text {
 
 // A number in full, as a decimal if it has one, and otherwise as a ratio.
 pub fn in_full(number: Fraction) -> Text {
-  if places_for(number, 0, longest_decimal) is some(places) {
-    return fixed(number.rounded(places), places)
-  }
+  if places_for(number, 0, longest_decimal) is some(places) { return in_decimals(number, places) }
 
   ratio(number)
 }
@@ -57,9 +158,13 @@ pub fn brief(number: Fraction) -> Text {
 }
 
 pub fn ratio(number: Fraction) -> Text {
+  claim is_ratio(result, number)
+
   lowest = number.reduced()
   top = fixed(lowest.numerator, 0)
-  if lowest.ends_within(0) { top } else { "{top}/{lowest.denominator}" }
+  text = if lowest.denominator.to_int() == 1 { top } else { "{top}/{fixed(lowest.denominator, 0)}" }
+  prove text == top_over_bottom(lowest)
+  text
 }
 
 const superscripts: List<Text> = ["⁰", "¹", "²", "³", "⁴", "⁵", "⁶", "⁷", "⁸", "⁹"]

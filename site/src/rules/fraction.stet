@@ -1,6 +1,7 @@
 // Exact fractions of any size, which are what the engine's results are judged against.
 import big { Integer }
 import ./column { capacity }
+import ./proofs/arithmetic { divides_back, nearest_to_whole }
 
 // It needn't be in its lowest terms.
 pub type Fraction { pub readonly numerator: Integer, pub readonly denominator: Integer }
@@ -11,6 +12,19 @@ pub fn Fraction.new(numerator: Integer, denominator: Integer) -> Fraction {
   claim result.numerator == numerator and result.denominator == denominator
 
   Fraction { numerator, denominator }
+}
+
+pub spec fn Fraction.equals(self, other: Fraction) -> Bool {
+  @numerator.value() * other.denominator.value() == other.numerator.value() * @denominator.value()
+}
+
+// Whether it's just `units` of its last decimal place, with nothing left over.
+pub spec fn Fraction.is_decimal(self, units: Int, places: Int) -> Bool {
+  units * @denominator.value() == @numerator.value() * capacity(places)
+}
+
+pub spec fn Fraction.has_decimal(self, places: Int) -> Bool {
+  (@numerator.value() * capacity(places)) % @denominator.value() == 0
 }
 
 pub fn Fraction.of(numerator: Int, denominator: Int = 1) -> Fraction {
@@ -45,14 +59,27 @@ pub fn Fraction.minus(self, other: Fraction) -> Fraction {
 }
 
 pub fn Fraction.reduced(self) -> Fraction {
+  claim result.equals(self)
+
   common = gcd(@numerator, @denominator)
-  Fraction(quotient(@numerator, common), quotient(@denominator, common))
+  Fraction(canceled(@numerator, common), canceled(@denominator, common))
 }
 
 pub fn gcd(a: Integer, b: Integer) -> Integer { a.magnitude.gcd(b.magnitude).to_integer() }
 
+// Stet's gcd isn't proved, so this checks on every call that the factor really is one.
+pub fn canceled(number: Integer, factor: Integer) -> Integer {
+  claim result.value() * factor.value() == number.value() and factor.value() != 0
+
+  division = number.div_rem_floor(factor) else panic("a factor is zero")
+  if not division.remainder.is_zero() { panic("a common factor leaves a remainder") }
+  division.quotient
+}
+
 // This rounds toward zero.
 pub fn quotient(a: Integer, b: Integer) -> Integer {
+  claim if a.value() >= 0 and b.value() > 0 { result.value() == a.value() / b.value() }
+
   a.div_rounded(b, :down) else panic("a divisor is zero")
 }
 
@@ -65,13 +92,23 @@ pub spec fn is_nearest(nearest: Int, top: Int, bottom: Int) -> Bool {
 // The fraction as a count of its last decimal place, so 2/3 to two places is 67.
 pub fn Fraction.rounded(self, places: Size) -> Integer {
   claim is_nearest(result.value(), @numerator.value() * capacity(places), @denominator.value())
+  claim @is_decimal(result.value(), places) == @has_decimal(places)
 
   scaled = @numerator.mul(power_of_ten(places))
-  scaled.div_rounded(@denominator, :half_up) else panic("a denominator is zero")
+  units = scaled.div_rounded(@denominator, :half_up) else panic("a denominator is zero")
+  proof if @has_decimal(places) {
+    nearest_to_whole(units.value(), scaled.value(), @denominator.value())
+  } else if @is_decimal(units.value(), places) {
+    divides_back(units.value(), scaled.value(), @denominator.value())
+  }
+
+  units
 }
 
 // Whether it can be written in full with this many decimal places.
 pub fn Fraction.ends_within(self, places: Size) -> Bool {
+  claim result == @has_decimal(places)
+
   @minus(Fraction.decimal(@rounded(places), places)).is_zero()
 }
 

@@ -1,0 +1,32 @@
+// Why the figures that are written for a number read back as that number.
+part of figures
+
+proof fn reads_back(units: Int, places: Int) {
+  require places >= 0
+  claim read_back(numeral(units, places), places) == some(units)
+
+  size = max(units, -units)
+  int_reads_back(size, places + 1)
+  digits = zero_padded(size, places + 1)
+  point = digits.size - places
+  prove digits[..point] + digits[point..] == digits
+}
+
+proof fn has_longer_decimal(number: Fraction, places: Int, more: Int) {
+  require 0 <= places <= more, number.has_decimal(places)
+  decreases more - places
+  claim number.has_decimal(more)
+
+  if places < more {
+    multiple_times(number.numerator.value() * capacity(places), 10, number.denominator.value())
+    has_longer_decimal(number, places + 1, more)
+  }
+}
+
+// Padding counts characters, and `numeral` counts bytes.
+proof fn one_byte_each(digits: [u8]) {
+  require every digit in digits { '0' <= digit <= '9' }
+  claim digits.char_count() == digits.size
+
+  if digits.size > 0 { one_byte_each(digits[..digits.size - 1]) }
+}
