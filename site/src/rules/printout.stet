@@ -1,10 +1,15 @@
 // The rows of a table in words and figures, as they go on the paper.
 import big { Integer }
 import fields
-import ./figures
-import ./fraction { power_of_ten }
+import ./column { capacity }
+import ./figures { is_expansion, is_in_decimals, is_ratio, numeral, read_back }
+import ./fraction { Fraction, is_nearest, power_of_ten }
+import ./proofs/arithmetic { multiple_plus, multiple_times }
 import ./row { Mark, Row }
+import ./series { Series }
 import ./tabulation { Tabulation }
+
+part proofs/printout
 
 // The exact value is written to this many more places than the printed one.
 const extra_places = 3
@@ -24,27 +29,84 @@ pub data Line {
 
 pub Line is fields.Fields
 
+// Whether the figures and the words on a line are those of a row.
+spec fn is_line_for(line: Line, row: Row) -> Bool {
+  line.mark == row.mark
+    and line.right + line.wrong == numeral(row.printed.value(), row.places)
+    and line.correct == numeral(row.correct.value(), row.places)
+    and line.correct.starts_with(line.right)
+    and line.wrong.is_empty() == (row.printed.value() == row.correct.value())
+    and is_expansion(line.exact, row.exact, row.places, row.places + 3)
+    and is_note_for(line.note, row)
+}
+
+// The arrow compares the printed number with the true value, and not with its rounding.
+spec fn is_note_for(note: [u8], row: Row) -> Bool {
+  excess = row.printed.value() * row.exact.denominator.value()
+    - row.exact.numerator.value() * capacity(row.places)
+  match row.mark {
+    :overflowed => note == "overflow"
+    :drifted => (note == "drift ↓" and excess < 0) or (note == "drift ↑" and excess > 0)
+    :sound => if excess == 0 { note == "exact" } else { note == "rounded" }
+  }
+}
+
+// Whether a visitor can trust row `n`, going only by what's on the paper. Unless the note warns of
+// a drift or an overflow, the figures are the polynomial's value, exactly or correctly rounded.
+spec fn is_honest(line: Line, series: Series, n: Int, places: Size) -> Bool {
+  units = read_back(line.right + line.wrong, places) else return false
+  (top, bottom) = (series.value_top(n) * capacity(places), series.scale())
+  if line.note == "exact" { return units * bottom == top }
+  if line.note == "rounded" {
+    return is_nearest(units, top, bottom) and units * bottom != top
+  }
+
+  if line.note == "overflow" { return true }
+  (line.note == "drift ↓" or line.note == "drift ↑") and not is_nearest(units, top, bottom)
+}
+
+// Whether the text is a row's x in full, as a decimal or a ratio.
+spec fn is_x(text: [u8], series: Series, n: Int) -> Bool {
+  any x: Fraction {
+    x.numerator.value() == series.x_top(n)
+      and x.denominator.value() == series.x_bottom()
+      and (is_ratio(text, x) or any places: Size { is_in_decimals(text, x, places) })
+  }
+}
+
 pub fn lines_of(tabulation: Tabulation) -> List<Line> {
+  spec settings = tabulation.settings
   claim result.size == tabulation.rows.size
-  claim every n, line in result { line.mark == tabulation.rows[n].mark }
+  claim every n, line in result { line.number == n and is_x(line.x, settings.series, n) }
+  claim every n, line in result { is_line_for(line, tabulation.rows[n]) }
+  claim every n, line in result { is_honest(line, settings.series, n, settings.places) }
 
   series = tabulation.settings.series
 
   // Each x gets as many decimals as the first two need, so that their points line up.
   x_places = figures.shared_places([series.x(0), series.x(1)])
   List.filled_by(tabulation.rows.size, n => {
-    x = if x_places is some(places) {
-      figures.fixed(series.x(n).rounded(places), places)
-    } else {
-      figures.ratio(series.x(n))
-    }
-
-    line_of(tabulation.rows[n], n, x)
+    line = line_of(tabulation.rows[n], n, written_x(series, n, x_places))
+    proof tells_the_truth(line, tabulation.rows[n], series, n)
+    line
   })
 }
 
+fn written_x(series: Series, n: Size, shared_places: Size?) -> Text {
+  proved require if shared_places is some(places) {
+    x_ends_within(series, 0, places) and x_ends_within(series, 1, places)
+  }
+
+  claim is_x(result, series, n)
+
+  x = series.x(n)
+  places = shared_places else return figures.ratio(x)
+  proof every_x_ends_within(series, n, places)
+  figures.in_decimals(x, places)
+}
+
 fn line_of(row: Row, number: Int, x: Str) -> Line {
-  claim result.mark == row.mark
+  claim result.number == number and result.x == x and is_line_for(result, row)
 
   printed = figures.fixed(row.printed, row.places)
   correct = figures.fixed(row.correct, row.places)
@@ -54,6 +116,9 @@ fn line_of(row: Row, number: Int, x: Str) -> Line {
 }
 
 fn split_at_error(printed: Str, correct: Str) -> (Text, Text) {
+  claim result.0 + result.1 == printed and correct.starts_with(result.0)
+  claim if not printed.is_empty() { result.1.is_empty() == (printed == correct) }
+
   if printed == correct { return (printed, "") }
   if printed.size != correct.size { return ("", printed) }
   agreed = printed.size.partition_point(end => printed.bytes[..=end] == correct.bytes[..=end])
@@ -61,6 +126,9 @@ fn split_at_error(printed: Str, correct: Str) -> (Text, Text) {
 }
 
 fn note_on(row: Row) -> Text {
+  claim is_note_for(result, row)
+
+  proof if row.exact.is_decimal(row.printed.value(), row.places) { is_decimal_has_decimal(row) }
   match row.mark {
     :overflowed => "overflow"
     :drifted => if row.printed.compare(row.correct) < 0 { "drift ↓" } else { "drift ↑" }
@@ -70,6 +138,10 @@ fn note_on(row: Row) -> Text {
 
 // A sentence or two on the lines that have been printed so far.
 pub fn verdict_on(lines: [Line], tabulation: Tabulation) -> Text {
+  // It never calls a spoiled table right, and it counts every spoiled line.
+  spec spoiled = lines.count(line => line.mark != :sound)
+  claim if spoiled > 0 { result.starts_with("{spoiled} of ") }
+
   marked = lines.filter(line => line.mark != :sound)
   first = marked.first() else {
     return if lines.size == 1 {

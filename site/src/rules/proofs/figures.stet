@@ -1,7 +1,7 @@
 // Why the figures that are written for a number read back as that number.
 part of figures
 
-proof fn reads_back(units: Int, places: Int) {
+pub proof fn reads_back(units: Int, places: Int) {
   require places >= 0
   claim read_back(numeral(units, places), places) == some(units)
 
