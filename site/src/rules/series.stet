@@ -3,7 +3,7 @@
 // All of them are fractions over one denominator, `scale`, so the claims here speak of numerators.
 import big { Integer }
 import ./fraction { Fraction }
-import ./polynomial { Polynomial }
+import ./polynomial { Polynomial, horner }
 import ./proofs/arithmetic { divides_back, multiple_plus, multiple_times }
 
 part proofs/series
@@ -18,13 +18,6 @@ pub spec fn Series.x_top(self, row: Int) -> Int {
 }
 
 pub spec fn Series.x_bottom(self) -> Int { @start.denominator.value() * @step.denominator.value() }
-
-// Horner's rule at top / bottom, with the fractions cleared by a power of `bottom`.
-pub spec fn horner(coefficients: [Integer], top: Int, bottom: Int) -> Int {
-  if coefficients.size == 0 { return 0 }
-  coefficients[0].value() * bottom.power(coefficients.size)
-    + top * horner(coefficients[1..], top, bottom)
-}
 
 pub spec fn Series.scale(self) -> Int {
   claim result > 0
