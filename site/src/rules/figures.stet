@@ -167,7 +167,7 @@ pub fn ratio(number: Fraction) -> Text {
   text
 }
 
-const superscripts: List<Text> = ["⁰", "¹", "²", "³", "⁴", "⁵", "⁶", "⁷", "⁸", "⁹"]
+pub const superscripts: List<Text> = ["⁰", "¹", "²", "³", "⁴", "⁵", "⁶", "⁷", "⁸", "⁹"]
 
 pub fn superscript(number: Int) -> Text {
   if number < 0 { return "⁻{superscript(-number)}" }

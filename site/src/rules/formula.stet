@@ -49,8 +49,21 @@ pub fn read_number(text: Str) -> Fraction {
 fn respelled(text: Str) -> Text {
   var plain = text.lower_ascii().replace("**", "^").replace("−", "-").replace("–", "-")
   plain = plain.replace("×", "*").replace("·", "*").replace("÷", "/").replace("\u{a0}", " ")
-  for digit in 0..=9 {
-    plain = plain.replace(figures.superscript(digit), "^{digit} ")
+  with_carets(plain)
+}
+
+// A run of raised digits is one power. The space after it keeps a plain digit from joining in.
+fn with_carets(text: Str) -> Text {
+  var plain = "", was_raised = false
+  for letter in text.chars {
+    raised = figures.superscripts.find("{letter}")
+    if raised is some(digit) {
+      plain.add(if was_raised { "{digit}" } else { "^{digit}" })
+    } else {
+      plain.add(if was_raised { " {letter}" } else { "{letter}" })
+    }
+
+    was_raised = raised is not none
   }
 
   plain

@@ -1,3 +1,5 @@
+import ./series { Series }
+
 fn reads(text: Str) -> Text { read_polynomial(text).written() }
 
 test "a formula is multiplied out" {
@@ -13,6 +15,21 @@ test "powers come before signs, and the rest goes from left to right" {
   expect reads("-x^2") == "−x²" and reads("-2^2") == "−4"
   expect reads("1/2x") == "x/2" and reads("8/4/2") == "1" and reads("5 - 3 - 1") == "1"
   expect reads("x/-2") == "−x/2" and reads("2*-x") == "−2x" and reads("x^0") == "1"
+}
+
+test "each way of writing a sign means the same" {
+  expect ["6*2", "6×2", "6·2", "6(2)", "6\u{a0}*\t2"].all(text => reads(text) == "12")
+  expect ["6-2", "6−2", "6–2"].all(text => reads(text) == "4")
+  expect ["6/2", "6÷2"].all(text => reads(text) == "3")
+  expect ["6^2", "6**2", "6²"].all(text => reads(text) == "36")
+  expect ["3⁰", "3¹", "3²", "3³", "3⁴", "3⁵", "3⁶", "3⁷", "3⁸", "3⁹"].map(reads)
+    == ["1", "3", "9", "27", "81", "243", "729", "2187", "6561", "19683"]
+}
+
+test "a run of raised digits is one power, and a plain digit isn't part of it" {
+  expect reads("2¹⁰x") == "1024x"
+  expect read_polynomial("x¹⁰") fails Mistake.degree_too_high
+  expect read_polynomial("2¹0") fails Mistake.no_operator
 }
 
 test "each mistake gets its own advice" {
@@ -55,4 +72,170 @@ test "any run of signs is either read or refused" (choices: List<u8>) {
   }
 
   expect polynomial.degree() <= highest_degree
+}
+
+// The model below types a formula out and works out its value at one x, as a person would. It
+// shares no code with the reader, or with the multiplying out.
+
+table Operator | sign: Str {
+  plus         | " + "
+  hyphen       | "-"
+  minus        | " − "
+  dash         | "–"
+  star         | "*"
+  cross        | " × "
+  dot          | "·"
+  beside       | ""
+  slash        | "/"
+  obelus       | "\u{a0}÷\u{a0}"
+}
+
+type Raising = caret | stars | raised
+type Exponent = Int where 0 <= it <= 12
+
+type Formula =
+  | x
+  | capital_x
+  | whole(u8)
+  | hundredths(u16)
+  | negated(Formula)
+  | bracketed(Formula)
+  | power(Formula, Raising, Exponent)
+  | joined(Formula, Operator, Formula)
+
+// How tightly a piece holds together, which says where it needs brackets.
+type Binding = sum | product | signed | power | atom
+
+// Its value is `top` over `bottom`. No part of it has a degree above `degree`, or a number of more
+// than `digits` digits.
+data Typed {
+  text: Text,
+  binding: Binding = :atom,
+  top: Integer,
+  bottom: Integer,
+  degree: Int = 0,
+  digits: Int,
+}
+
+fn Typed.within(self, binding: Binding) -> Text {
+  if Int(@binding) >= Int(binding) { @text } else { "({@text})" }
+}
+
+// This is none if the formula divides by zero or by something with x in it.
+fn typed(formula: Formula, at: Fraction) -> Typed? {
+  (one, hundred) = (Integer.from_int(1), Integer.from_int(100))
+  match formula {
+    :x | :capital_x => Typed {
+      text: if formula is :x { "x" } else { "X" },
+      top: at.numerator,
+      bottom: at.denominator,
+      degree: 1,
+      digits: 1,
+    }
+    :whole(n) => Typed { text: "{n}", top: Integer.from_int(n), bottom: one, digits: 3 }
+    :hundredths(n) => Typed {
+      text: "{if n < 50 { "" } else { "{n / 100}" }}.{Int(n % 100).zero_pad(2)}",
+      top: Integer.from_int(n),
+      bottom: hundred,
+      digits: 5,
+    }
+    :negated(inner) => {
+      a = try typed(inner, at)
+      Typed { ..a, text: "-{a.within(:signed)}", binding: :signed, top: a.top.neg() }
+    }
+    :bracketed(inner) => {
+      a = try typed(inner, at)
+      Typed { ..a, text: "( {a.text} )", binding: :atom }
+    }
+    :power(base, raising, exponent) => try raised(try typed(base, at), raising, exponent)
+    :joined(left, operator, right) =>
+      try joined(try typed(left, at), operator, try typed(right, at))
+  }
+}
+
+const raised_digits: List<Text> = [
+  "⁰", "¹", "²", "³", "⁴", "⁵", "⁶", "⁷", "⁸", "⁹", "¹⁰", "¹¹", "¹²",
+]
+
+fn raised(base: Typed, raising: Raising, exponent: Exponent) -> Typed? {
+  // A tower of powers would take the model too long, and the reader's limit is far below this.
+  if base.digits > 1000 { return none }
+  written = match raising {
+    :caret => "^{exponent}"
+    :stars => " ** {exponent}"
+    :raised => raised_digits[exponent]
+  }
+
+  Typed {
+    text: base.within(:atom) + written,
+    binding: :power,
+    top: base.top.pow(exponent),
+    bottom: base.bottom.pow(exponent),
+    degree: base.degree * max(exponent, 1),
+    digits: (base.digits + 1) * max(exponent, 1),
+  }
+}
+
+fn joined(a: Typed, operator: Operator, b: Typed) -> Typed? {
+  (left, right) = (a.top.mul(b.bottom), b.top.mul(a.bottom))
+  product = Typed {
+    text: a.within(:product) + operator.sign + b.within(:signed),
+    binding: :product,
+    top: a.top.mul(b.top),
+    bottom: a.bottom.mul(b.bottom),
+    degree: a.degree + b.degree,
+    digits: a.digits + b.digits + 1,
+  }
+
+  match operator {
+    :plus | :hyphen | :minus | :dash => Typed {
+      ..product,
+      text: a.text + operator.sign + b.within(:product),
+      binding: :sum,
+      top: if operator == :plus { left.add(right) } else { left.sub(right) },
+      degree: max(a.degree, b.degree),
+    }
+    :star | :cross | :dot => product
+    :beside => {
+      factor = b.within(:power)
+      is_plain = factor[0] is 'x' | 'X' | '('
+      Typed { ..product, text: a.within(:product) + if is_plain { factor } else { "({factor})" } }
+    }
+    :slash | :obelus if b.degree > 0 or b.top.is_zero() => none
+    :slash | :obelus => Typed { ..product, top: left, bottom: right }
+  }
+}
+
+// Two polynomials of degree 7 or less that agree at eight points are the same.
+fn expect_read_as_typed(formula: Formula) {
+  for sevenths in [-20, -7, -1, 0, 2, 7, 15, 70] {
+    at = Fraction.of(sevenths, 7)
+    model = typed(formula, at) else return
+    polynomial = read_polynomial(model.text) catch mistake {
+      is_too_long = mistake == :too_long and (model.digits > 40 or model.text.size > 400)
+      expect is_too_long or (mistake == :degree_too_high and model.degree > 7)
+      return
+    }
+
+    value = Series { polynomial, start: at, step: Fraction.of(1) }.value(0)
+    expect value.numerator.mul(model.bottom) == model.top.mul(value.denominator)
+  }
+}
+
+test "a formula has the value that it had as typed" (formula: Formula) {
+  expect_read_as_typed(formula)
+}
+
+test "every pair of signs is read in the right order" {
+  for first in Operator.all {
+    for second in Operator.all {
+      for (a, b, c) in [
+        (Formula.x, Formula.whole(7), Formula.whole(3)),
+        (:whole(5), :negated(:x), :power(:x, :raised, 2)),
+      ] {
+        expect_read_as_typed(:joined(:joined(a, first, b), second, c))
+        expect_read_as_typed(:joined(a, first, :joined(b, second, c)))
+      }
+    }
+  }
 }
