@@ -1,6 +1,6 @@
 // The page's state: what's been entered, and where the crank is. All the rest is derived.
 import ./rules/crank { Crank, Direction, Stride }
-import ./rules/cycle { beat_at, clicks_in_half }
+import ./rules/cycle { beat_at }
 import ./rules/entries { Entries }
 import ./rules/examples { Example, entries_for, turns_in_table }
 import ./rules/tabulation { tabulate }
@@ -10,6 +10,10 @@ pub var crank = Crank(entries_for(:cubes).wheels)
 
 // This is the last one that could be read, so the engine stands still while a field is half typed.
 var series = entries_for(:cubes).series() else panic("the first example is unreadable")
+
+// The table is for what's in the fields whenever they can be read, and the crank fits the engine.
+tested claim if @entries.series() is some(entered) { entered == @series }
+tested claim @crank.wheels == @entries.wheels
 
 // Each notch doubles the speed, from 16 seconds a turn to 8 turns a second.
 pub type Speed = Int where 0 <= it <= 7
@@ -27,10 +31,7 @@ pub live fraction = @crank.position().fraction
 pub live beat = beat_at(@click, @settings.wheels)
 pub live columns = @tabulation.engines[@turn].partway(@click)
 pub live next_columns = @tabulation.engines[@turn].partway(@click + 1)
-
-// The result column is finished halfway through a turn, well before its row is printed.
-pub live row_on_wheels =
-  @tabulation.rows[if @click < clicks_in_half(@settings.wheels) { @turn } else { @turn + 1 }]
+pub live row_on_wheels = @tabulation.row_on_wheels(@turn, @click)
 
 // Whether the crank is at the top, between two turns.
 pub live is_resting = @click == 0 and @fraction == 0.0

@@ -15,7 +15,11 @@ pub type Motion = still | running | gliding(to: Int, stride: Stride) | held(bear
 // `fraction` is how far the crank has gone into the next click.
 pub data Position { turn: Size, click: Size, fraction: F64 }
 
-pub type Crank { wheels: WheelCount, clicks: F64 = 0.0, pub readonly motion: Motion = :still }
+pub type Crank {
+  pub readonly wheels: WheelCount,
+  clicks: F64 = 0.0,
+  pub readonly motion: Motion = :still,
+}
 
 pub fn Crank.new(wheels: WheelCount, turn: Size = 0) -> Crank {
   Crank { wheels, clicks: F64(min(turn, turns_in_table) * clicks_in_turn(wheels)) }
@@ -25,7 +29,8 @@ fn Crank.last_click(self) -> Int { turns_in_table * clicks_in_turn(@wheels) }
 
 pub fn Crank.position(self) -> Position {
   // The crank never points at a row that the table hasn't got.
-  claim result.turn <= turns_in_table
+  claim result.turn <= turns_in_table and result.click < clicks_in_turn(@wheels)
+  claim if result.turn == turns_in_table { result.click == 0 }
 
   whole = @clicks.floor().to_int_clamped(0, @last_click())
   length = clicks_in_turn(@wheels)

@@ -29,6 +29,11 @@ pub fn Entries.series(self) -> Series? {
 pub fn Entries.settings_for(self, series: Series) -> Settings {
   claim never panics
 
+  // The engine is the one that was asked for, and loses decimals only where it has no room.
+  claim result.series == series and result.wheels == @wheels
+  claim result.decimals == min(@decimals, @wheels - 1)
+  claim result.places == min(@places, result.decimals)
+
   Settings { series, wheels: @wheels, decimals: @usable_decimals(), places: @usable_places() }
 }
 

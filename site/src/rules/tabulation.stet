@@ -1,8 +1,8 @@
 // Sets the engine up for a polynomial, cranks it through a whole table, and checks each row.
 import big { Integer }
-import ./column { capacity, fits, shows }
-import ./cycle { WheelCount }
-import ./engine { Engine, after_turn, total_at }
+import ./column { Column, adding_clicks, capacity, fits, shows }
+import ./cycle { WheelCount, clicks_in_half }
+import ./engine { Engine, after_turn, are_partway, total_at }
 import ./fraction { Fraction, is_nearest }
 import ./proofs/arithmetic { divides_back, multiple_times, nearest_is_unique, nearest_to_whole }
 import ./row { Row, rounds_to }
@@ -107,6 +107,26 @@ pub fn tabulate(settings: Settings, turns: Size) -> Tabulation {
   rows = List.filled_by(engines.size, n => print(settings, engines[n], is_signed[0], n))
   proof if settings.series.is_whole() { whole_needs_no_rounding(settings) }
   Tabulation { settings, engines, is_signed, rows }
+}
+
+// The row whose mark the engine shows. The result column is finished halfway through a turn, well
+// before its row is printed, and until then the mark is that of the row before.
+pub fn Tabulation.row_on_wheels(self, turn: Size, click: Size) -> Row {
+  require turn + (if click < clicks_in_half(@settings.wheels) { 0 } else { 1 }) < @rows.size
+  spec is_finished = click >= adding_clicks + @settings.wheels
+  claim result == @rows[if is_finished { turn + 1 } else { turn }]
+
+  // So whenever the result column stands still, the mark is about the number that's on it.
+  claim if click == 0 or is_finished {
+    shows(@engines[turn].partway(click)[0].wheels, result.held.numerator.value())
+  }
+
+  proof if click == 0 or is_finished {
+    still = @engines[if is_finished { turn + 1 } else { turn }]
+    stands_still(@engines[turn], still, click)
+  }
+
+  @rows[if click < clicks_in_half(@settings.wheels) { turn } else { turn + 1 }]
 }
 
 fn goes_negative(engines: [Engine], order: Size) -> Bool {

@@ -110,3 +110,13 @@ proof fn whole_is_kept(number: Fraction, places: Int, units: Integer) {
   multiple_times(top, capacity(places), bottom)
   nearest_to_whole(units.value(), top * capacity(places), bottom)
 }
+
+// Before its addition starts and after it ends, the result column is that of an engine at rest.
+proof fn stands_still(engine: Engine, still: Engine, click: Int) {
+  require engine.columns.size >= 1
+  require (click == 0 and still == engine)
+    or (click >= adding_clicks + engine.wheels and still.is_turn_after(engine))
+  claim every columns: List<Column> {
+    if are_partway(columns, engine, click) { columns[0].wheels == still.columns[0].wheels }
+  }
+}
