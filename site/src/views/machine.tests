@@ -1,5 +1,7 @@
 import test_tabs { css }
-import ../helpers { open_page, press, totals }
+import ../helpers { open_page, press, totals, wheels }
+import ../rules/series { series_of }
+import ../rules/tabulation { Settings, tabulate }
 
 with test_tabs
 
@@ -30,4 +32,38 @@ test "a long number keeps both of its ends on the plate" {
   tab.type("Wheels per column", "20")
   tab.type("Polynomial", "-1234567890123456")
   expect totals(tab) == ["−123…3456"]
+}
+
+// The engine's clicks are proved, so this checks only that the drawing follows them. On the last
+// turn, the result comes back into range and every column that's added to raises a flag.
+test "each digit and flag, and the warning, is drawn as it stands at every click of a turn" {
+  set_time_limit(240s)
+  tab = open_page()
+  tab.type("Polynomial", "(100 - x)^3 + 37(100 - x)^2 + 899(100 - x) + 70")
+  tab.type("First x", "0")
+  tab.type("Wheels per column", "3")
+  tab.click("Skip to the last row")
+  series = series_of("(100 - x)^3 + 37(100 - x)^2 + 899(100 - x) + 70", "0", "1")
+  engine = tabulate(Settings { series, wheels: 3, decimals: 0, places: 0 }, 99).engines[99]
+  var flagged = Set<Int>()
+  for click in reverse 0..27 {
+    press(tab, "Back a click")
+    for order, column in engine.partway(click) {
+      expect wheels(tab, order) == column.wheels.reversed().map(it => "{it.digit}").join("")
+    }
+
+    flags = engine.partway(click).flat_map(column => column.wheels.map(it => it.is_flagged))
+    expect tab.count(css(".flag.lit")) == flags.count(it => it)
+    for place, is_up in flags {
+      if not is_up { continue }
+      (order, level) = (place / 3, place % 3)
+      expect tab.is_visible(css(".column[data-order='{order}'] > g:nth-of-type({level + 1}) .lit"))
+      _ = flagged.add(order)
+    }
+
+    // The result goes from 1007 to 70, and is finished after 12 clicks.
+    expect tab.texts(css(".alarm")).join("") == if click < 12 { "overflow" } else { "" }
+  }
+
+  expect flagged.size == 3
 }
