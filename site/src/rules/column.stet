@@ -221,6 +221,12 @@ pub spec fn fits(number: Int, size: Int, is_signed: Bool) -> Bool {
   }
 }
 
+// Of all the numbers that some wheels could stand for, only one fits them.
+pub proof fn only_one_fits(wheels: [Wheel], a: Int, b: Int, is_signed: Bool) {
+  require shows(wheels, a), shows(wheels, b), fits(a, wheels.size, is_signed)
+  claim fits(b, wheels.size, is_signed) == (a == b)
+}
+
 // The number on the wheels. In a signed column, a top digit of 5 or more makes it negative.
 pub fn Column.reading(self, is_signed: Bool) -> Integer {
   claim shows(@wheels, result.value()) and fits(result.value(), @wheels.size, is_signed)

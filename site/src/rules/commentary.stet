@@ -10,6 +10,8 @@ pub data Tally { raised: Int, carried: Int, up: Int }
 
 pub fn tally_of(columns: [Column]) -> Tally {
   claim result.raised == result.carried + result.up
+  claim result.carried == columns.sum(column => column.carried)
+  claim result.up == columns.sum(column => column.wheels.count(wheel => wheel.is_flagged))
 
   var tally = Tally { raised: 0, carried: 0, up: 0 }
   for column in columns {

@@ -49,6 +49,7 @@ pub spec fn are_partway(columns: [Column], engine: Engine, clicks: Int) -> Bool 
 
 pub fn Engine.new(totals: [Integer], wheels: WheelCount) -> Engine {
   claim result.wheels == wheels and result.totals == totals
+  claim every column in result.columns { column.raised == 0 }
 
   Engine { wheels, columns: totals.map(total => Column(total, wheels)), totals }
 }

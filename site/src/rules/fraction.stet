@@ -89,6 +89,21 @@ pub spec fn is_nearest(nearest: Int, top: Int, bottom: Int) -> Bool {
   if top >= 0 { -bottom < excess <= bottom } else { -bottom <= excess < bottom }
 }
 
+// Rounding loses nothing just when a number ends within the places that are kept.
+pub proof fn Fraction.rounds_exactly(self, units: Int, places: Int) {
+  spec scaled = @numerator.value() * capacity(places)
+
+  require is_nearest(units, scaled, @denominator.value())
+
+  claim @is_decimal(units, places) == @has_decimal(places)
+
+  if @has_decimal(places) {
+    nearest_to_whole(units, scaled, @denominator.value())
+  } else if @is_decimal(units, places) {
+    divides_back(units, scaled, @denominator.value())
+  }
+}
+
 // The fraction as a count of its last decimal place, so 2/3 to two places is 67.
 pub fn Fraction.rounded(self, places: Size) -> Integer {
   claim is_nearest(result.value(), @numerator.value() * capacity(places), @denominator.value())
@@ -96,12 +111,7 @@ pub fn Fraction.rounded(self, places: Size) -> Integer {
 
   scaled = @numerator.mul(power_of_ten(places))
   units = scaled.div_rounded(@denominator, :half_up) else panic("a denominator is zero")
-  proof if @has_decimal(places) {
-    nearest_to_whole(units.value(), scaled.value(), @denominator.value())
-  } else if @is_decimal(units.value(), places) {
-    divides_back(units.value(), scaled.value(), @denominator.value())
-  }
-
+  proof @rounds_exactly(units.value(), places)
   units
 }
 

@@ -27,9 +27,10 @@ pub type Tabulation {
   claim @rows.size == @engines.size and @is_signed.size == @engines[0].columns.size
   claim every n, row in @rows { is_checked(row, n, @engines[n], @settings, @is_signed[0]) }
 
-// Whether the engine holds the starting differences, each rounded to the wheels after the point.
+// Whether the engine holds the starting differences, each rounded to the wheels after the point,
+// and has counted no flags yet.
 spec fn is_set_up(engine: Engine, settings: Settings) -> Bool {
-  every order, total in engine.totals {
+  (every column in engine.columns { column.raised == 0 }) and every order, total in engine.totals {
     is_nearest(
       total.value(),
       settings.series.difference_top(order, -(order / 2)) * capacity(settings.decimals),

@@ -1,6 +1,7 @@
 // The table of differences that a human computer would work out by hand, to set the engine up.
 import big { Integer }
 import fields
+import ./column { capacity, fits, only_one_fits }
 import ./figures
 import ./series { starting_row }
 import ./tabulation { Tabulation }
@@ -60,12 +61,28 @@ fn reading(tabulation: Tabulation, order: Size) -> Integer {
 }
 
 fn fit(tabulation: Tabulation, order: Size) -> Cell {
+  // It says "exact" just when the wheels were set to the whole of the true difference.
+  spec total = tabulation.engines[0].totals[order].value()
+  spec series = tabulation.settings.series
+  claim (result.text == "exact")
+    == (fits(total, tabulation.settings.wheels, tabulation.is_signed[order])
+      and total * series.scale()
+        == series.difference_top(order, -(order / 2)) * capacity(tabulation.settings.decimals))
+
   settings = tabulation.settings
-  if reading(tabulation, order) != tabulation.engines[0].totals[order] {
+  (engine, held) = (tabulation.engines[0], reading(tabulation, order))
+  proof only_one_fits(
+    engine.columns[order].wheels,
+    held.value(),
+    total,
+    tabulation.is_signed[order],
+  )
+  if held.compare(engine.totals[order]) != 0 {
     return Cell { text: "top cut off", emphasis: :inexact }
   }
 
   exact = settings.series.difference(order, starting_row(order))
+  proof exact.rounds_exactly(total, settings.decimals)
   if exact.ends_within(settings.decimals) {
     Cell { text: "exact" }
   } else {
