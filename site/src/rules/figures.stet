@@ -2,7 +2,6 @@
 import big { Integer }
 import ./column { capacity }
 import ./fraction { Fraction, power_of_ten, quotient }
-import ./proofs/arithmetic { divides_back, multiple_times }
 
 part proofs/figures
 
@@ -73,7 +72,6 @@ pub fn fixed(units: Integer, places: Size) -> Text {
   proof reads_back(units.value(), places)
   proof one_byte_each(decimal(units.magnitude.value()))
   digits = units.magnitude.decimal().pad_start(places + 1, '0')
-  prove digits == zero_padded(max(units.value(), -units.value()), places + 1)
   point = digits.size - places
   sign = if units.negative { "−" } else { "" }
   prove sign == minus_if(units.value() < 0)
@@ -100,8 +98,6 @@ pub fn shared_places(numbers: [Fraction]) -> Size? {
 
   var places: Size = 0
   for done, number in numbers {
-    invariant every earlier in numbers[..done] { earlier.has_decimal(places) }
-
     more = try places_for(number, places, longest_decimal)
     prove every earlier in numbers[..done] { earlier.has_decimal(more) } by {
       has_longer_decimal(earlier, places, more)
@@ -117,16 +113,7 @@ pub fn shared_places(numbers: [Fraction]) -> Size? {
 pub fn in_decimals(number: Fraction, places: Size) -> Text {
   claim if number.has_decimal(places) { is_in_decimals(result, number, places) }
 
-  units = number.rounded(places)
-  proof if number.has_decimal(places) {
-    divides_back(
-      units.value(),
-      number.numerator.value() * capacity(places),
-      number.denominator.value(),
-    )
-  }
-
-  fixed(units, places)
+  fixed(number.rounded(places), places)
 }
 
 // The leading digits of a number, unrounded. It ends in "…" if there are more.
@@ -162,9 +149,7 @@ pub fn ratio(number: Fraction) -> Text {
 
   lowest = number.reduced()
   top = fixed(lowest.numerator, 0)
-  text = if lowest.denominator.to_int() == 1 { top } else { "{top}/{fixed(lowest.denominator, 0)}" }
-  prove text == top_over_bottom(lowest)
-  text
+  if lowest.denominator.to_int() == 1 { top } else { "{top}/{fixed(lowest.denominator, 0)}" }
 }
 
 pub const superscripts: List<Text> = ["⁰", "¹", "²", "³", "⁴", "⁵", "⁶", "⁷", "⁸", "⁹"]

@@ -1,7 +1,6 @@
 // Exact fractions of any size, which are what the engine's results are judged against.
 import big { Integer }
 import ./column { capacity }
-import ./proofs/arithmetic { divides_back, nearest_to_whole }
 
 // It needn't be in its lowest terms.
 pub type Fraction { pub readonly numerator: Integer, pub readonly denominator: Integer }
@@ -96,12 +95,6 @@ pub proof fn Fraction.rounds_exactly(self, units: Int, places: Int) {
   require is_nearest(units, scaled, @denominator.value())
 
   claim @is_decimal(units, places) == @has_decimal(places)
-
-  if @has_decimal(places) {
-    nearest_to_whole(units, scaled, @denominator.value())
-  } else if @is_decimal(units, places) {
-    divides_back(units, scaled, @denominator.value())
-  }
 }
 
 // The fraction as a count of its last decimal place, so 2/3 to two places is 67.

@@ -128,7 +128,7 @@ fn split_at_error(printed: Str, correct: Str) -> (Text, Text) {
 fn note_on(row: Row) -> Text {
   claim is_note_for(result, row)
 
-  proof if row.exact.is_decimal(row.printed.value(), row.places) { is_decimal_has_decimal(row) }
+  proof row.exact.rounds_exactly(row.correct.value(), row.places)
   match row.mark {
     :overflowed => "overflow"
     :drifted => if row.printed.compare(row.correct) < 0 { "drift ↓" } else { "drift ↑" }

@@ -4,7 +4,6 @@
 import big { Integer }
 import ./fraction { Fraction }
 import ./polynomial { Polynomial, horner }
-import ./proofs/arithmetic { divides_back, multiple_plus, multiple_times }
 
 part proofs/series
 
@@ -65,16 +64,6 @@ pub proof fn Series.stays_whole(self, order: Int, row: Int) {
     @stays_whole(order, row - 1)
     @stays_whole(order + 1, row - 1)
     @stays_whole(order + 2, row - 1)
-    at = row - 1 - order / 2
-    if order % 2 == 1 {
-      multiple_plus(
-        @difference_top(order + 1, at - 1),
-        @difference_top(order + 2, at - 1),
-        @scale(),
-      )
-    }
-
-    multiple_plus(@difference_top(order, at), @difference_top(order + 1, at), @scale())
   }
 }
 

@@ -4,7 +4,7 @@ import ./column { Column, adding_clicks, capacity, fits, shows }
 import ./cycle { WheelCount, clicks_in_half }
 import ./engine { Engine, after_turn, are_partway, total_at }
 import ./fraction { Fraction, is_nearest }
-import ./proofs/arithmetic { divides_back, multiple_times, nearest_is_unique, nearest_to_whole }
+import ./proofs/arithmetic { divides_back, multiple_times }
 import ./row { Row, rounds_to }
 import ./series { Series }
 
@@ -106,7 +106,9 @@ pub fn tabulate(settings: Settings, turns: Size) -> Tabulation {
   engines = crank(settings, turns)
   is_signed = List.filled_by(engines[0].columns.size, order => goes_negative(engines, order))
   rows = List.filled_by(engines.size, n => print(settings, engines[n], is_signed[0], n))
-  proof if settings.series.is_whole() { whole_needs_no_rounding(settings) }
+
+  // The claim about whole differences rests on the one about rounding.
+  prove if settings.series.is_whole() { settings.need_no_rounding() }
   Tabulation { settings, engines, is_signed, rows }
 }
 

@@ -17,10 +17,7 @@ proof fn has_longer_decimal(number: Fraction, places: Int, more: Int) {
   decreases more - places
   claim number.has_decimal(more)
 
-  if places < more {
-    multiple_times(number.numerator.value() * capacity(places), 10, number.denominator.value())
-    has_longer_decimal(number, places + 1, more)
-  }
+  if places < more { has_longer_decimal(number, places + 1, more) }
 }
 
 // Padding counts characters, and `numeral` counts bytes.

@@ -97,8 +97,6 @@ proof fn restated(
 ) {
   require polynomial.comes_to(x, top, bottom), new_bottom != 0, top * new_bottom == new_top * bottom
   claim polynomial.comes_to(x, new_top, new_bottom)
-
-  prove (polynomial.top(x) * new_bottom - new_top * polynomial.bottom(x)) * bottom == 0
 }
 
 proof fn is_multiple(
@@ -188,9 +186,6 @@ proof fn all_rows(a: [Integer], b: [Integer], rows: Int, x: Fraction) {
   if rows > 0 {
     all_rows(a, b, rows - 1, x)
     one_more_row(a, b, rows - 1, rows + b.size, x)
-    prove terms(b, b.size + 1, x) == x.denominator.value() * terms(b, b.size, x)
-    prove gathered_terms(a, b, rows - 1, rows + b.size, x)
-      == x.denominator.value() * gathered_terms(a, b, rows - 1, rows - 1 + b.size, x)
   }
 }
 

@@ -11,14 +11,11 @@ proof fn every_x_ends_within(series: Series, n: Int, places: Int) {
   claim x_ends_within(series, n, places)
 
   (first, second) = (series.x_top(0) * capacity(places), series.x_top(1) * capacity(places))
+
+  // A step ends within the places, and so do n of them.
   multiple_plus(second, first, series.x_bottom())
   multiple_times(second - first, n, series.x_bottom())
   multiple_plus(first, (second - first) * n, series.x_bottom())
-}
-
-proof fn is_decimal_has_decimal(row: Row) {
-  require row.exact.is_decimal(row.printed.value(), row.places)
-  claim row.exact.has_decimal(row.places)
 }
 
 proof fn tells_the_truth(line: Line, row: Row, series: Series, n: Int) {

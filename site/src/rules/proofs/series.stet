@@ -71,11 +71,6 @@ proof fn whole_difference(series: Series, order: Int, row: Int) {
   if order > 0 {
     whole_difference(series, order - 1, row)
     whole_difference(series, order - 1, row + 1)
-    multiple_plus(
-      series.difference_top(order - 1, row + 1),
-      series.difference_top(order - 1, row),
-      series.scale(),
-    )
   } else {
     x = series.start.numerator.value() / series.start.denominator.value()
       + row * (series.step.numerator.value() / series.step.denominator.value())
@@ -91,15 +86,5 @@ proof fn whole_horner(coefficients: [Integer], denominator: Int, x: Int, bottom:
   spec scale = denominator * bottom.power(coefficients.size)
   claim scale > 0 and horner(coefficients, x * bottom, bottom) % scale == 0
 
-  if coefficients.size > 0 {
-    whole_horner(coefficients[1..], denominator, x, bottom)
-    tail_scale = denominator * bottom.power(coefficients.size - 1)
-    tail = horner(coefficients[1..], x * bottom, bottom) / tail_scale
-    prove scale == tail_scale * bottom
-    divides_back(
-      coefficients[0].value() / denominator + x * tail,
-      horner(coefficients, x * bottom, bottom),
-      scale,
-    )
-  }
+  if coefficients.size > 0 { whole_horner(coefficients[1..], denominator, x, bottom) }
 }

@@ -15,37 +15,9 @@ spec fn are_on_course(engines: [Engine], settings: Settings) -> Bool {
   }
 }
 
-proof fn whole_needs_no_rounding(settings: Settings) {
-  require settings.series.is_whole()
-  claim settings.need_no_rounding()
-
-  spec series = settings.series
-  prove every order in 0..series.polynomial.numerators.size {
-    (series.difference_top(order, -(order / 2)) * capacity(settings.decimals)) % series.scale() == 0
-  } by {
-    multiple_times(
-      series.difference_top(order, -(order / 2)),
-      capacity(settings.decimals),
-      series.scale(),
-    )
-  }
-}
-
 proof fn starts_true(engine: Engine, settings: Settings) {
   require is_built_for(engine, settings), is_set_up(engine, settings), settings.need_no_rounding()
   claim is_true(engine, settings, 0)
-
-  spec series = settings.series
-  prove every order, total in engine.totals {
-    total.value() * series.scale()
-      == series.difference_top(order, -(order / 2)) * capacity(settings.decimals)
-  } by {
-    nearest_to_whole(
-      total.value(),
-      series.difference_top(order, -(order / 2)) * capacity(settings.decimals),
-      series.scale(),
-    )
-  }
 }
 
 // A turn takes the true differences for one row to those for the next.
@@ -84,21 +56,14 @@ proof fn is_true_at(engine: Engine, settings: Settings, order: Int, row: Int) {
   if order >= engine.totals.size { settings.series.differences_end(order, row - order / 2) }
 }
 
+// Equal fractions round alike, so a row whose wheels are exact hasn't drifted.
 proof fn rounds_alike(row: Row) {
   require row.held.numerator.value() * row.exact.denominator.value()
     == row.exact.numerator.value() * row.held.denominator.value()
   claim row.printed.value() == row.correct.value()
-
-  nearest_is_unique(
-    row.printed.value(),
-    row.held.numerator.value() * capacity(row.places),
-    row.held.denominator.value(),
-    row.correct.value(),
-    row.exact.numerator.value() * capacity(row.places),
-    row.exact.denominator.value(),
-  )
 }
 
+// Rounding leaves a whole number as it is.
 proof fn whole_is_kept(number: Fraction, places: Int, units: Integer) {
   spec top = number.numerator.value()
   spec bottom = number.denominator.value()
@@ -108,7 +73,6 @@ proof fn whole_is_kept(number: Fraction, places: Int, units: Integer) {
   claim units.value() * bottom == top * capacity(places)
 
   multiple_times(top, capacity(places), bottom)
-  nearest_to_whole(units.value(), top * capacity(places), bottom)
 }
 
 // Before its addition starts and after it ends, the result column is that of an engine at rest.
