@@ -74,6 +74,21 @@ test "any run of signs is either read or refused" (choices: List<u8>) {
   expect polynomial.degree() <= highest_degree
 }
 
+test "every digit of a long number counts, wherever its point is" {
+  written = "918273645546372819908172635445362718291"
+  for size in 1..=written.size {
+    for point in 0..=size {
+      number = read_number("{written[..point]}.{written[point..size]}")
+      scaled = number.numerator.mul(Integer.from_int(10).pow(size - point))
+      division = scaled.div_rem_floor(number.denominator) else panic("a denominator is zero")
+      expect division.quotient.decimal() == written[..size] and division.remainder.is_zero()
+    }
+  }
+
+  expect reads("9".repeat(40)) == "9".repeat(40)
+  expect read_number("9".repeat(41)) fails Mistake.too_long
+}
+
 // The model below types a formula out and works out its value at one x, as a person would. It
 // shares no code with the reader, or with the multiplying out.
 
