@@ -23,6 +23,8 @@ Where the brief is silent, the page does this:
 
 - A polynomial goes up to x⁷, a column has 1 to 31 wheels, and a table has 101 rows. Coefficients, the
   first x and the step can be decimals or fractions, and are kept exactly.
+- In a formula, `×`, `·` and factors side by side all multiply, from left to right with division, so
+  `1/2x` is half of x and `2·5` is 10. A power can be written as `2^10`, `2**10` or `2¹⁰`.
 - Starting differences are rounded to the wheels after the point, and the printer rounds the result to
   the decimals printed. Ties go away from zero.
 - A row has *drifted* if it isn't the exact value, correctly rounded. It has *overflowed* if the sum
@@ -35,32 +37,62 @@ Where the brief is silent, the page does this:
 
 ## The rules, and what's proved
 
-The proofs cover the code in site/src/rules, for any degree and any length of table. They rely on
-Stet's big integers, and say what a call returns, but not that it always returns.
+The proofs cover the code in site/src/rules, for any degree and any length of table. They run from a
+polynomial's coefficients to the text of each line on the paper. They rely on Stet's big integers, and
+say what a call returns, but not that it always returns.
 
 1. **With whole-number settings and enough wheels, every printed value equals the polynomial exactly.**
-   This is proved from the starting differences, through each click of each wheel, to the number that
-   the printer gives. The settings meant are the coefficients, the first x and the step, and "enough"
-   means only that the result column has room for that row's value. See `tabulate` in tabulation.stet.
-2. **Each raised carry flag is cleared by exactly one carry.** It's proved that a wheel never passes 9
-   while its flag is up, and that a carry lowers one flag and turns just the wheel above, by one. At
-   every click the flags raised equal those carried plus those still up, and none is up when an
-   addition ends. See column.stet.
+   This is proved whenever the starting differences are whole, and "enough" means only that the result
+   column has room for that row's value. Whole coefficients with a whole first x and step are proved to
+   give such differences, and so is `x(x + 1)/2` from 0 in steps of 1. More widely, a table never drifts
+   unless a starting difference had to be rounded. See `tabulate` in tabulation.stet, and series.stet.
+
+   For all settings, it's proved that the table comes from addition alone: the first engine holds the
+   rounded starting differences, each later one is one turn on from the one before, and each row is
+   read from the result wheels. See `Tabulation`.
+2. **Each raised carry flag is cleared by exactly one carry.** Every digit and flag is proved to be
+   where it should be at every click. From one click to the next, a flag goes up just as its wheel
+   passes 9, which never happens while it's up. It comes down just as the arm reaches it, and then only
+   the wheel above turns, by one. The flags raised always equal those carried plus those still up, and
+   none is up when an addition ends. See `Column.follows` in column.stet, and engine.stet.
 3. **A result that has overflowed or drifted in its printed digits is always marked.** The page checks
    every row against exact arithmetic, and that check is proved for all settings: an unmarked row is
-   the exact value correctly rounded, a row that's marked as drifted isn't, and a row is marked as
-   overflowed just when its running total doesn't fit. See row.stet and tabulation.stet.
+   the exact value correctly rounded, and a row that's marked as drifted isn't. A row is marked as
+   overflowed just when its running total doesn't fit, which is what the same additions would give on
+   columns with no top. See row.stet and tabulation.stet.
 
-The rest is only tested: reading and multiplying out a formula, writing numbers as text, the crank's
-movement, the worksheet, the charts, and all that the page draws. The page tests read back the wheels,
-flags, paper and charts, and compare them with answers that were worked out separately. The tests
-check which sound is chosen, but not how it sounds.
+   The same is proved of the paper's text. The printed figures, with their sign and point, read back as
+   the row's number. "exact" means that they equal the polynomial, "rounded" that they're its correct
+   rounding, and a drift's arrow points the right way. The x and Exact columns are true as far as they
+   go, and the verdict counts every marked row. See `lines_of` in printout.stet, and figures.stet.
+
+   The mark that's chosen for the engine's own warning is proved to be that of the number on the result
+   wheels. While those are being added to, it stays that of the last row. See `row_on_wheels`.
+
+It's also proved that adding, negating and multiplying polynomials, and dividing one by a number, give
+the right value at every x (polynomial.stet), and that the worksheet calls a setting "exact" just when
+it is. Reducing a fraction uses Stet's gcd, which isn't proved, so the page checks on every call that
+the factor divides exactly, and panics if it doesn't.
+
+The rest is only tested:
+
+- **Reading a formula,** which means its signs, numbers, powers and brackets, and their order. A
+  misreading would spoil the Exact column too, and go unmarked. So generated formulas, in every
+  spelling, are compared with a model that works out their values as typed.
+- **All that the page draws.** The tests read back the warning, the paper and the chart's marks on all
+  101 rows of two tables, and each digit and flag at every click of one turn. They compare them with
+  answers that were worked out separately, or with the proved ones.
+- **That the table and the crank follow the fields,** which two claims in workshop.stet check after
+  every event of a page test.
+- The polynomial in the paper's heading, the verdict's other words, where the underlining of wrong
+  figures begins, the numbers under the columns, the worksheet's figures, the charts, the commentary
+  and the crank's movement. The tests check which sound is chosen, but not how it sounds.
 
 ## The code
 
 | In site/src | |
 |-|-|
-| rules/ | Plain functions, with no state. Read column, engine, series, row and tabulation, in that order |
+| rules/ | Plain functions, with no state. Read column, engine, series, row, tabulation and printout, in that order |
 | rules/proofs/ | The lemmas that those need |
 | workshop.stet | The state, which is the entries and the crank's position. All else is derived |
 | views/ | The drawings and the controls, each with its styles |
