@@ -32,6 +32,11 @@ test "a run of raised digits is one power, and a plain digit isn't part of it" {
   expect read_polynomial("2¹0") fails Mistake.no_operator
 }
 
+test "a decimal with a raised point isn't taken for a product" {
+  expect read_number("0·1") fails _
+  expect read_polynomial("3·14159x^2") fails _
+}
+
 test "each mistake gets its own advice" {
   expect read_polynomial("  ") fails Mistake.empty
   expect read_polynomial("x +") fails Mistake.unfinished
