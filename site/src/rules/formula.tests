@@ -37,6 +37,37 @@ test "a decimal with a raised point isn't taken for a product" {
   expect read_polynomial("3·14159x^2") fails _
 }
 
+// The marks that people put between the figures of one number, as a point or to group them.
+const number_marks: List<Text> = [
+  ".",
+  ",",
+  "·",
+  "⋅",
+  "∙",
+  "•",
+  "٫",
+  "．",
+  "'",
+  "’",
+  "_",
+  " ",
+  "\u{a0}",
+  "\u{2009}",
+  "\u{202f}",
+]
+
+test "a mark inside a number is read as a decimal point or refused" (whole: u8, decimals: u16) {
+  for mark in number_marks {
+    for place in ["#", "#x", "x + #", "x/#", "(#)^2", "2^#", "x·#"] {
+      polynomial = read_polynomial(place.replace("#", "{whole}{mark}{decimals}")) catch _ {
+        continue
+      }
+
+      expect polynomial.written() == reads(place.replace("#", "{whole}.{decimals}"))
+    }
+  }
+}
+
 test "each mistake gets its own advice" {
   expect read_polynomial("  ") fails Mistake.empty
   expect read_polynomial("x +") fails Mistake.unfinished
