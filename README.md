@@ -24,7 +24,8 @@ Where the brief is silent, the page does this:
 - A polynomial goes up to x⁷, a column has 1 to 31 wheels, and a table has 101 rows. Coefficients, the
   first x and the step can be decimals or fractions, and are kept exactly.
 - In a formula, `×`, `·` and factors side by side all multiply, from left to right with division, so
-  `1/2x` is half of x and `2·5` is 10. A power can be written as `2^10`, `2**10` or `2¹⁰`.
+  `1/2x` is half of x. `2·5` is refused, since it could mean 2.5 or 10. A power can be written as
+  `2^10`, `2**10` or `2¹⁰`.
 - Starting differences are rounded to the wheels after the point, and the printer rounds the result to
   the decimals printed. Ties go away from zero.
 - A row has *drifted* if it isn't the exact value, correctly rounded. It has *overflowed* if the sum

@@ -20,6 +20,7 @@ pub table Mistake | advice: Str {
   unreadable      | "Use only numbers, x, brackets and + − * / ^."
   no_operator     | "A sign is missing before a number. For a power, write x^2."
   comma           | "Write decimals with a point, and no commas."
+  raised_point    | "Write a decimal as 2.5, or a product as 2*5."
   unmatched       | "The brackets don’t pair up."
   bad_power       | "A power has to be a whole number, as in x^3."
   divides_by_x    | "Dividing by x doesn’t give a polynomial."
@@ -31,6 +32,7 @@ pub table Mistake | advice: Str {
 
 pub fn read_polynomial(text: Str) -> Polynomial {
   if text.size > longest_formula { fail Mistake.too_long }
+  if has_raised_point(text) { fail Mistake.raised_point }
   plain = respelled(text)
   if plain.is_blank() { fail Mistake.empty }
   var input = scan.new(plain)
@@ -43,6 +45,14 @@ pub fn read_polynomial(text: Str) -> Polynomial {
 
 pub fn read_number(text: Str) -> Fraction {
   read_polynomial(text).as_constant() else fail Mistake.has_x
+}
+
+// 2·5 is two and a half in an old British table, and ten elsewhere, so either guess could be wrong.
+fn has_raised_point(text: Str) -> Bool {
+  parts = text.split_text("·").list()
+  (parts.size - 1).any_below(i => {
+    parts[i].bytes.last() is some('0'..='9') and parts[i + 1].bytes.first() is some('0'..='9')
+  })
 }
 
 // Turns the signs of a printed formula into those of a keyboard.

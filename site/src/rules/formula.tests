@@ -18,7 +18,7 @@ test "powers come before signs, and the rest goes from left to right" {
 }
 
 test "each way of writing a sign means the same" {
-  expect ["6*2", "6×2", "6·2", "6(2)", "6\u{a0}*\t2"].all(text => reads(text) == "12")
+  expect ["6*2", "6×2", "6 · 2", "6(2)", "6\u{a0}*\t2"].all(text => reads(text) == "12")
   expect ["6-2", "6−2", "6–2"].all(text => reads(text) == "4")
   expect ["6/2", "6÷2"].all(text => reads(text) == "3")
   expect ["6^2", "6**2", "6²"].all(text => reads(text) == "36")
@@ -33,8 +33,9 @@ test "a run of raised digits is one power, and a plain digit isn't part of it" {
 }
 
 test "a decimal with a raised point isn't taken for a product" {
-  expect read_number("0·1") fails _
-  expect read_polynomial("3·14159x^2") fails _
+  expect read_number("0·1") fails Mistake.raised_point
+  expect read_polynomial("3·14159x^2") fails Mistake.raised_point
+  expect reads("2·x·5") == "10x" and reads("x²·5") == "5x²" and reads("2·(5)") == "10"
 }
 
 // The marks that people put between the figures of one number, as a point or to group them.
@@ -229,8 +230,12 @@ fn raised(base: Typed, raising: Raising, exponent: Exponent) -> Typed? {
 
 fn joined(a: Typed, operator: Operator, b: Typed) -> Typed? {
   (left, right) = (a.top.mul(b.bottom), b.top.mul(a.bottom))
+  (before, after) = (a.within(:product), b.within(:signed))
+
+  // With no spaces, a dot between two digits would look like a decimal point.
+  needs_spaces = operator == :dot and before[before.size - 1].is_digit() and after[0].is_digit()
   product = Typed {
-    text: a.within(:product) + operator.sign + b.within(:signed),
+    text: before + (if needs_spaces { " · " } else { operator.sign }) + after,
     binding: :product,
     top: a.top.mul(b.top),
     bottom: a.bottom.mul(b.bottom),
