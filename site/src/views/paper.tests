@@ -89,3 +89,14 @@ test "a table that goes negative overflows at half the range" {
   expect printout(tab)[6..] == ["7 | −49 | −49 | exact", "8 | 36 | −64 | overflow"]
   expect verdict(tab).ends_with("which hold only −50.0 to 49.9.")
 }
+
+test "thirteen figures leave the exact value and its check in sight on a small screen" {
+  tab = open_page()
+  tab.resize(1024, 768)
+  tab.type("Polynomial", "x^7")
+  tab.type("Wheels per column", "13")
+  tab.click("Skip to the first spoiled row")
+  wait(1s)
+  expect printout(tab).last() == "72 | 30613004288 | 10030613004288 | overflow"
+  expect not tab.overflows_horizontally(css(".sheet"))
+}
