@@ -100,3 +100,23 @@ test "thirteen figures leave the exact value and its check in sight on a small s
   expect printout(tab).last() == "72 | 30613004288 | 10030613004288 | overflow"
   expect not tab.overflows_horizontally(css(".sheet"))
 }
+
+// The widths are the least at which each layout is used. Every row overflows, the longest note.
+test "a line fits across the paper, however many figures it has" {
+  set_time_limit(240s)
+  tab = open_page()
+  tab.type("Step", "0")
+  for figures in 1..=31 by 2 {
+    nines = "9".repeat(figures + 1)
+    tab.type("Wheels per column", "{figures}")
+    for (polynomial, start) in [("x", nines), ("{nines} + 1/3", "1")] {
+      tab.type("Polynomial", polynomial)
+      tab.type("First x", start)
+      tab.click("Skip to the last row")
+      for width in [320, 705, 993, 1201] {
+        tab.resize(width, 768)
+        expect not tab.overflows_horizontally(css(".sheet"))
+      }
+    }
+  }
+}
