@@ -27,7 +27,8 @@ h2 { margin-bottom: 0.3rem; font: 600 1.2rem var(--font-heading); text-align: ce
 .x, .printed, .exact { font-family: var(--font-mono) }
 
 /* Long numbers wrap, so that the check beside them stays in sight. */
-.long { display: block; white-space: normal; overflow-wrap: anywhere; min-width: 6ch; font-size: 0.8rem }
+.long { display: block; white-space: normal; overflow-wrap: anywhere; min-width: 6ch }
+.compact { font-size: 0.8rem }
 
 .printed { font-weight: 700 }
 .exact, .note { color: #5d5038 }

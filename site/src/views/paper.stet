@@ -5,8 +5,11 @@ import ../rules/examples { turns_in_table }
 import ../rules/printout { Line, lines_of, verdict_on }
 import ../workshop
 
-// About this many figures fit across the paper.
-const longest_line = 30
+// A line with more figures than this is set in smaller type, so that it wraps less often.
+const longest_line = 22
+
+// A longer number wraps when there's no room for it. paper.css keeps it at least this wide.
+const longest_unbroken = 6
 
 live all_lines = lines_of(workshop.tabulation)
 live lines: List<Line> = @all_lines[..=workshop.turn]
@@ -40,17 +43,22 @@ pub view Paper() {
 }
 
 view Cell(line: Line, field: Str) {
-  is_long = line.x.size + line.right.size + line.wrong.size + line.exact.size > longest_line
+  printed = line.right + line.wrong
+  is_compact = (line.x + printed + line.exact).char_count() > longest_line
 
   match field {
-    "x" => <span class="x" class.long={is_long}>{line.x}</span>
-    "right" => <span class="printed" class.long={is_long}>
+    "x" => <span class="x" class.compact={is_compact} class.long={is_long(line.x)}>{line.x}</span>
+    "right" => <span class="printed" class.compact={is_compact} class.long={is_long(printed)}>
       {line.right} if not line.wrong.is_empty() { <mark>{line.wrong}</mark> }
     </span>
-    "exact" => <span class="exact" class.long={is_long}>{line.exact}</span>
+    "exact" => <span class="exact" class.compact={is_compact} class.long={is_long(line.exact)}>
+      {line.exact}
+    </span>
     else => <span class="note {line.mark.name}">{line.note}</span>
   }
 }
+
+fn is_long(number: Str) -> Bool { number.char_count() > longest_unbroken }
 
 view Skip() {
   marked_ahead = if @first_marked is some(turn) and turn > workshop.turn {
