@@ -1,0 +1,19 @@
+import ./series { series_of }
+import ./tabulation { Settings, tabulate }
+
+const promise = "More wheels after the point hold that off."
+
+fn table_of(polynomial: Str, decimals: Size, places: Size) -> Tabulation {
+  tabulate(Settings { series: series_of(polynomial, "0", "1"), wheels: 31, decimals, places }, 12)
+}
+
+fn verdict(tabulation: Tabulation) -> Text { verdict_on(lines_of(tabulation), tabulation) }
+
+test "more wheels aren't promised to mend a tie that they never reach" {
+  // At x = 9 it's 13.5, and the wheels hold 13.4999… however many there are.
+  for decimals in [2, 8, 28] {
+    said = verdict(table_of("x^2/6", decimals, 0))
+    expect said.contains("At x = 9, rounding in the setup gave 13 in place of 14.")
+    expect not said.contains(promise)
+  }
+}
