@@ -17,3 +17,17 @@ test "more wheels aren't promised to mend a tie that they never reach" {
     expect not said.contains(promise)
   }
 }
+
+test "the advice on a drift works when it's followed, and only a tie goes without it" {
+  power = each(1, 2, 3)
+  divisor = each(-24, -6, 3, 6, 7, 8, 12, 14, 24, 60)
+  places: Size = each(0, 1)
+  polynomial = "x^{power}/{divisor}"
+  cramped = table_of(polynomial, places + 1, places)
+  x = cramped.rows.find_where(row => row.mark != :sound) else return
+  if verdict(cramped).contains(promise) {
+    expect table_of(polynomial, 20, places).rows[x].mark == :sound
+  } else {
+    expect 2 * (Int(x).pow(power) * Int(10).pow(places) % divisor.abs()) == divisor.abs()
+  }
+}
