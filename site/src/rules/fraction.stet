@@ -115,8 +115,14 @@ pub fn Fraction.ends_within(self, places: Size) -> Bool {
   @minus(Fraction.decimal(@rounded(places), places)).is_zero()
 }
 
+// Whether it lies just halfway between two numbers with this many decimal places.
+pub fn Fraction.is_tie(self, places: Size) -> Bool {
+  Fraction(@numerator.mul_int(2), @denominator).ends_within(places) and not @ends_within(places)
+}
+
 expect Fraction.of(2, 3).rounded(2).decimal() == "67"
 expect Fraction.of(5, 2).rounded(0).decimal() == "3"
 expect Fraction.of(-5, 2).rounded(0).decimal() == "-3"
 expect Fraction.of(1, 2).minus(Fraction.of(5, 6)).reduced() == Fraction.of(-1, 3)
 expect Fraction.of(1, 8).ends_within(3) and not Fraction.of(1, 8).ends_within(2)
+expect [1, 2, 3].map(places => Fraction.of(-1, 8).is_tie(places)) == [false, true, false]

@@ -156,10 +156,19 @@ pub fn verdict_on(lines: [Line], tabulation: Tabulation) -> Text {
     "the result ran out of wheels, which hold only {result_range(tabulation)}."
   } else {
     "rounding in the setup gave {first.right}{first.wrong} in place of {first.correct}."
-      + " More wheels after the point hold that off."
+      + " {advice_on_drift(tabulation.rows[first.number])}"
   }
 
   "{count} At x = {first.x}, {cause}"
+}
+
+// Wheels that fall short of a tie, as 13.4999 does of 13.5, round the wrong way however near it.
+fn advice_on_drift(row: Row) -> Str {
+  if row.exact.is_tie(row.places) {
+    "The exact value is a tie, which the least error can tip, so more wheels may not mend it."
+  } else {
+    "More wheels after the point hold that off."
+  }
 }
 
 fn result_range(tabulation: Tabulation) -> Text {

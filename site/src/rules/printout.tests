@@ -14,7 +14,7 @@ test "more wheels aren't promised to mend a tie that they never reach" {
   for decimals in [2, 8, 28] {
     said = verdict(table_of("x^2/6", decimals, 0))
     expect said.contains("At x = 9, rounding in the setup gave 13 in place of 14.")
-    expect not said.contains(promise)
+    expect not said.contains(promise) and said.ends_with("so more wheels may not mend it.")
   }
 }
 
