@@ -32,3 +32,17 @@ test "fields and sliders keep their own keys" {
   expect position(tab) == "Turn 0, click 0"
   expect tab.value("Speed") == "3" and tab.value("Wheels per column") == "8"
 }
+
+test "the arrow keys scroll an engine that's too wide for the window" {
+  tab = open_page()
+  tab.resize(360, 740)
+  tab.click("Full size")
+  highest = css(".name", text: "Δ⁷")
+  expect tab.bounding_box(highest).x < 0.0
+  for _ in 0..4 {
+    tab.press_in(css(".machine"), "left")
+    wait(1s)
+  }
+
+  expect tab.bounding_box(highest).x > 0.0
+}
