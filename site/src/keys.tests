@@ -46,3 +46,27 @@ test "the arrow keys scroll an engine that's too wide for the window" {
 
   expect tab.bounding_box(highest).x > 0.0
 }
+
+test "whatever scrolls sideways and takes the focus is scrolled by the arrows, and not cranked" {
+  set_time_limit(120s)
+  tab = open_page()
+  tab.resize(360, 740)
+  tab.click("Full size")
+  (focused, contents) = (css("div:focus"), css("div:focus :is(table, svg[role=img])"))
+  var scrolled = 0
+  while not tab.is_focused(css(".differences")) {
+    tab.press("tab")
+    if tab.count(focused) == 0 or not tab.overflows_horizontally(focused) { continue }
+    places = ["left", "right"].map(key => {
+      tab.press(key)
+      expect position(tab) == "Turn 0, click 0"
+      tab.bounding_box(contents).x
+    })
+
+    expect places[0] > places[1]
+    scrolled += 1
+  }
+
+  // These are the engine and the worksheet.
+  expect scrolled == 2
+}
