@@ -25,7 +25,7 @@ pub fn hear(event: KeyEvent) {
   }
 }
 
-// For a slider or a wide table, which has its own use for the arrow keys.
+// For a slider or something that scrolls sideways, which has its own use for the arrow keys.
 pub fn keep_arrows(event: KeyEvent) {
   if event.key.starts_with("Arrow") { event.stop_propagation() }
 }

@@ -1,4 +1,5 @@
 // The drawing of the engine.
+import ../keys
 import ../rules/figures
 import ../workshop
 import ./layout { Layout, plate_height }
@@ -12,7 +13,7 @@ live layout = Layout { columns: workshop.columns.size, wheels: workshop.settings
 pub view Machine() {
   (width, height) = (@layout.width(), @layout.height())
 
-  <div class="machine">
+  <div class="machine" on.keydown={keys.keep_arrows(event)}>
     <svg
       viewBox="0 0 {width} {height}"
       role="img"
