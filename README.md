@@ -9,12 +9,25 @@ has only been tried in Chromium.
     stet prove          # proves the claims
     stet release        # writes the site to site/dist
 
+## Questions for the owner
+
+- **Should one negative row halve the range of the whole table?** On two wheels, `99 - x` from 0 prints
+  its first 50 rows as overflows, though they'd fit, because row 100 is −1. A drift below zero does the
+  same, even to `x^2`. The alternative is to keep each row's sign apart from the wheels.
+- **Should a difference column be marked when it overflows?** Only the result is. A difference that's
+  too large loses its top digits, which doesn't spoil the result, but the number under its column is
+  then not the true difference. The worksheet says so only of the starting ones.
+- **Should the engine's warning come sooner?** It changes when the arm has passed the top wheel, so the
+  result wheels can show a spoiled number for some clicks before that. It's always up before printing.
+- **Should `2·5` be read as 2.5?** It's refused for now, and the visitor is asked for `2.5` or `2*5`.
+
 ## Using it
 
 Pick an example, or type a polynomial such as `x(x + 1)/2`, a first x and a step, and choose how many
 wheels each column has. Then drag the crank clockwise. One turn adds into the even columns, carries,
 adds into the odd columns, carries again and prints a row. Dragging back undoes it. The buttons and
-the arrow keys move by one click or one turn, and Run starts a motor.
+the arrow keys move by one click or one turn, and Run starts a motor. If the engine or the worksheet is
+too wide for the window, Tab to it, and the arrows scroll it instead.
 
 The paper puts each printed value beside the exact one. Below it are charts of the values and their
 errors, and the working from which the starting differences come.
@@ -27,7 +40,8 @@ Where the brief is silent, the page does this:
   `1/2x` is half of x. `2·5` is refused, since it could mean 2.5 or 10. A power can be written as
   `2^10`, `2**10` or `2¹⁰`.
 - Starting differences are rounded to the wheels after the point, and the printer rounds the result to
-  the decimals printed. Ties go away from zero.
+  the decimals printed. Ties go away from zero. So a row whose exact value is a tie can drift however
+  many wheels there are, and the verdict says so.
 - A row has *drifted* if it isn't the exact value, correctly rounded. It has *overflowed* if the sum
   that the result column should hold doesn't fit on its wheels.
 - A negative number is held as its tens' complement. A column that goes negative anywhere in the table
@@ -38,15 +52,16 @@ Where the brief is silent, the page does this:
 
 ## The rules, and what's proved
 
-The proofs cover the code in site/src/rules, for any degree and any length of table. They run from a
+The proofs are in site/src/rules, and hold for any degree and any length of table. They run from a
 polynomial's coefficients to the text of each line on the paper. They rely on Stet's big integers, and
 say what a call returns, but not that it always returns.
 
 1. **With whole-number settings and enough wheels, every printed value equals the polynomial exactly.**
    This is proved whenever the starting differences are whole, and "enough" means only that the result
-   column has room for that row's value. Whole coefficients with a whole first x and step are proved to
-   give such differences, and so is `x(x + 1)/2` from 0 in steps of 1. More widely, a table never drifts
-   unless a starting difference had to be rounded. See `tabulate` in tabulation.stet, and series.stet.
+   column has room for that row's value. It has half the room if any row of the table is negative.
+   Whole coefficients with a whole first x and step are proved to give such differences, and so is
+   `x(x + 1)/2` from 0 in steps of 1. More widely, a table never drifts unless a starting difference had
+   to be rounded. See `tabulate` in tabulation.stet, and series.stet.
 
    For all settings, it's proved that the table comes from addition alone: the first engine holds the
    rounded starting differences, each later one is one turn on from the one before, and each row is
@@ -82,7 +97,8 @@ The rest is only tested:
   spelling, are compared with a model that works out their values as typed.
 - **All that the page draws.** The tests read back the warning, the paper and the chart's marks on all
   101 rows of two tables, and each digit and flag at every click of one turn. They compare them with
-  answers that were worked out separately, or with the proved ones.
+  answers that were worked out separately, or with the proved ones. They also check that short and
+  long lines fit across the paper in each layout.
 - **That the table and the crank follow the fields,** which two claims in workshop.stet check after
   every event of a page test.
 - The polynomial in the paper's heading, the verdict's other words, where the underlining of wrong
