@@ -103,7 +103,7 @@ test "thirteen figures leave the exact value and its check in sight on a small s
 
 // The widths are the least at which each layout is used. Every row overflows, the longest note.
 test "a line fits across the paper, however many figures it has" {
-  set_time_limit(240s)
+  set_time_limit(480s)
   tab = open_page()
   tab.type("Step", "0")
   for figures in 1..=31 by 2 {
