@@ -9,18 +9,6 @@ has only been tried in Chromium.
     stet prove          # proves the claims
     stet release        # writes the site to site/dist
 
-## Questions for the owner
-
-- **Should one negative row halve the range of the whole table?** On two wheels, `99 - x` from 0 prints
-  its first 50 rows as overflows, though they'd fit, because row 100 is −1. A drift below zero does the
-  same, even to `x^2`. The alternative is to keep each row's sign apart from the wheels.
-- **Should a difference column be marked when it overflows?** Only the result is. A difference that's
-  too large loses its top digits, which doesn't spoil the result, but the number under its column is
-  then not the true difference. The worksheet says so only of the starting ones.
-- **Should the engine's warning come sooner?** It changes when the arm has passed the top wheel, so the
-  result wheels can show a spoiled number for some clicks before that. It's always up before printing.
-- **Should `2·5` be read as 2.5?** It's refused for now, and the visitor is asked for `2.5` or `2*5`.
-
 ## Using it
 
 Pick an example, or type a polynomial such as `x(x + 1)/2`, a first x and a step, and choose how many
@@ -44,8 +32,16 @@ Where the brief is silent, the page does this:
   many wheels there are, and the verdict says so.
 - A row has *drifted* if it isn't the exact value, correctly rounded. It has *overflowed* if the sum
   that the result column should hold doesn't fit on its wheels.
+- Only the result is marked as overflowed. The number under a difference column is what its wheels
+  show, even if the true difference has lost its top digits.
+- The engine's warning changes when the arm has passed the top wheel, since a sum isn't a result until
+  then.
 - A negative number is held as its tens' complement. A column that goes negative anywhere in the table
-  reads a top digit of 5 or more as a minus, and any other column has its whole range.
+  reads a top digit of 5 or more as a minus, and any other column has its whole range. So one negative
+  row halves the result's range, as it would on real wheels.
+- When the verdict reports an overflow of such a result, it ends by saying where the result goes below
+  zero. That's the first row whose running total is negative, even if only by drift, and even if it
+  isn't printed yet. Its x is written as the paper writes it.
 - The top wheel's flag gets its carry like any other, but there's no wheel above for it to turn.
 - A new polynomial, first x or step starts a new table. Changing the wheels keeps the row. While a
   field can't be read, the engine keeps the last polynomial, first x and step that could.
