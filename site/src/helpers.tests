@@ -8,6 +8,18 @@ pub fn open_page() -> BrowserTab {
   tab
 }
 
+pub fn enter_series(tab: BrowserTab, polynomial: Str, start: Str, step: Str) {
+  tab.type("Polynomial", polynomial)
+  tab.type("First x", start)
+  tab.type("Step", step)
+}
+
+pub fn set_wheels(tab: BrowserTab, count: Int, decimals: Int, places: Int) {
+  tab.type("Wheels per column", "{count}")
+  tab.type("Wheels after the point", "{decimals}")
+  tab.type("Decimals printed", "{places}")
+}
+
 // The digits on a column's wheels, from the top down.
 pub fn wheels(tab: BrowserTab, order: Int) -> Text {
   tab.texts(css(".column[data-order='{order}'] .reading")).reversed().join("")

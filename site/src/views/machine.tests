@@ -1,5 +1,5 @@
 import test_tabs { css }
-import ../helpers { open_page, press, totals, wheels }
+import ../helpers { enter_series, open_page, press, set_wheels, totals, wheels }
 import ../rules/series { series_of }
 import ../rules/tabulation { Settings, tabulate }
 
@@ -32,6 +32,31 @@ test "a long number keeps both of its ends on the plate" {
   tab.type("Wheels per column", "20")
   tab.type("Polynomial", "-1234567890123456")
   expect totals(tab) == ["−123…3456"]
+}
+
+test "a tiny number keeps its first figures on the plate, unrounded, and zero is zero" {
+  tab = open_page()
+  tab.click("Sines")
+  set_wheels(tab, 16, 12, 5)
+  expect totals(tab) == ["0", "0.00999…", "0", "−9.99… × 10⁻⁷", "0", "1 × 10⁻¹⁰"]
+}
+
+test "a long number keeps its point on the plate, and one of 12 characters is left whole" {
+  tab = open_page()
+  enter_series(tab, "x", "123456.789", "1")
+  set_wheels(tab, 13, 7, 3)
+  expect totals(tab) == ["123456.789", "1.0000000"]
+  tab.type("First x", "-123.456")
+  expect totals(tab) == ["−123.4560000", "1.0000000"]
+  set_wheels(tab, 13, 9, 3)
+  expect totals(tab) == ["−123.456", "1.000000000"]
+}
+
+test "the largest engine's numbers show how large they are" {
+  tab = open_page()
+  tab.click("Full size")
+  numbers = totals(tab)
+  expect numbers[..2] == ["1.28 × 10³⁰", "7.63… × 10²⁷"] and numbers[7] == "2.06… × 10¹²"
 }
 
 // The engine's clicks are proved, so this checks only that the drawing follows them. On the last
