@@ -1,5 +1,7 @@
 // Ways to read the page back, as a visitor would.
+import big { Integer }
 import test_tabs { BrowserTab, css, open_tab, wait }
+import ./rules/fraction { Fraction }
 
 // A low frame rate keeps the tests quick.
 pub fn open_page() -> BrowserTab {
@@ -17,7 +19,7 @@ pub fn enter_series(tab: BrowserTab, polynomial: Str, start: Str, step: Str) {
 pub fn set_wheels(tab: BrowserTab, count: Int, decimals: Int, places: Int) {
   tab.type("Wheels per column", "{count}")
   tab.type("Wheels after the point", "{decimals}")
-  tab.type("Decimals printed", "{places}")
+  if decimals > 0 { tab.type("Decimals printed", "{places}") }
 }
 
 // The digits on a column's wheels, from the top down.
@@ -32,4 +34,44 @@ pub fn totals(tab: BrowserTab) -> List<Text> { tab.texts(css(".total")) }
 pub fn press(tab: BrowserTab, label: Str, times: Int = 1) {
   for _ in 0..times { tab.click(label) }
   wait(20s)
+}
+
+// Whether a visitor who reads the text learns the number's sign, size and first figures. With no
+// "…" it has to be the number itself. With one, it has to have three significant figures, and fall
+// short of the number by less than one in the last of them.
+pub fn reads_as(text: Str, number: Fraction) -> Bool {
+  (front, power) = text.cut_text(" × 10")
+  exponent = if power is some(raised) { lowered(raised).to_int() else return false } else { 0 }
+  unsigned = front.strip_prefix("−") else front
+  (whole, after_point) = (unsigned.strip_suffix("…") else unsigned).cut('.')
+  decimals = after_point else ""
+  shown = Integer.parse_decimal(whole + decimals) else return false
+  if front.starts_with("−") != number.numerator.negative { return false }
+
+  // This is the number's size, as a count of the last place that's shown.
+  shift = decimals.size - exponent
+  ten = Integer.from_int(10)
+  top = number.numerator.abs().mul(ten.pow(max(shift, 0)))
+  size = top.div_rem_floor(number.denominator.mul(ten.pow(max(-shift, 0)))) else return false
+  is_cut = not size.remainder.is_zero()
+  shown == size.quotient
+    and front.ends_with("…") == is_cut
+    and (not is_cut or shown.decimal().size >= 3)
+}
+
+fn lowered(raised: Str) -> Text {
+  var plain = raised.replace("⁻", "-")
+  for digit, sign in ["⁰", "¹", "²", "³", "⁴", "⁵", "⁶", "⁷", "⁸", "⁹"] {
+    plain = plain.replace(sign, "{digit}")
+  }
+
+  plain
+}
+
+test "a number isn't read from a text that's rounded, too short, or of another sign or size" {
+  number = Fraction.of(-12_395, 1_000_000)
+  for text in ["−0.012395", "−0.0123…", "−1.23… × 10⁻²"] { expect reads_as(text, number) }
+  for text in ["−0.0124…", "−0.012…", "0.0123…", "−1.23… × 10²", "−0.0123", "−0.012395…"] {
+    expect not reads_as(text, number)
+  }
 }

@@ -1,5 +1,7 @@
 import test_tabs { css }
-import ../helpers { enter_series, open_page, press, set_wheels, totals, wheels }
+import ../helpers { enter_series, open_page, press, reads_as, set_wheels, totals, wheels }
+import ../rules/figures
+import ../rules/fraction { Fraction }
 import ../rules/series { series_of }
 import ../rules/tabulation { Settings, tabulate }
 
@@ -57,6 +59,49 @@ test "the largest engine's numbers show how large they are" {
   tab.click("Full size")
   numbers = totals(tab)
   expect numbers[..2] == ["1.28 × 10³⁰", "7.63… × 10²⁷"] and numbers[7] == "2.06… × 10¹²"
+}
+
+// Each step spreads the eight columns over many sizes, with both signs.
+test "whatever is on a column, the number under it reads as that, and is whole if it's short" {
+  set_time_limit(240s)
+  tab = open_page()
+  for (start, step) in [("2/3", "-0.001"), ("-0.1", "0.1"), ("-2000", "17")] {
+    enter_series(tab, "x^7", start, step)
+    series = series_of("x^7", start, step)
+    for decimals in 0..=30 by 3 {
+      set_wheels(tab, 31, decimals, 0)
+      tabulation = tabulate(Settings { series, wheels: 31, decimals, places: 0 }, 100)
+      numbers = totals(tab)
+      for order, column in tabulation.engines[0].columns {
+        units = column.reading(tabulation.is_signed[order])
+        whole = figures.fixed(units, decimals)
+        expect reads_as(numbers[order], Fraction.decimal(units, decimals))
+        expect numbers[order] == whole or whole.char_count() > 12
+      }
+    }
+  }
+}
+
+test "no number touches its neighbor, on a wide screen or a phone" {
+  set_time_limit(120s)
+  tab = open_page()
+  tab.click("Full size")
+
+  // The second has the longest kind of number, such as −1.23… × 10⁻¹⁰, in all eight columns.
+  for (polynomial, start, step, decimals) in [
+    ("x^7", "20000", "17", 0), ("-x^7/11/10^20", "9", "1", 30),
+  ] {
+    enter_series(tab, polynomial, start, step)
+    set_wheels(tab, 31, decimals, 0)
+    for width in [1280, 390] {
+      tab.resize(width, 800)
+      boxes = tab.bounding_boxes(css(".total"))
+      expect boxes.size == 8
+      for order in 1..8 {
+        expect boxes[order].x + boxes[order].width + 2.0 < boxes[order - 1].x
+      }
+    }
+  }
 }
 
 // The engine's clicks are proved, so this checks only that the drawing follows them. On the last
