@@ -1,5 +1,5 @@
 import test_tabs { BrowserTab, css }
-import ../helpers { open_page }
+import ../helpers { enter_series, open_page, set_wheels }
 
 with test_tabs
 
@@ -42,4 +42,25 @@ test "a constant runs along the middle" {
   tab = open_page()
   tab.type("Polynomial", "0")
   expect last_dot(tab) == "102.0"
+}
+
+test "tiny values label the charts with their figures and their size" {
+  tab = open_page()
+  enter_series(tab, "x^2", "0", "0.0000003")
+  set_wheels(tab, 16, 14, 14)
+  expect tab.texts(css(".scale"))[..2] == ["9 × 10⁻¹⁰", "0"]
+  expect tab.texts(css(".range")) == ["x from 0 to 0.00003", "x from 0 to 0.00003"]
+}
+
+test "the curve's scale isn't rounded, however few decimals are printed" {
+  tab = open_page()
+  enter_series(tab, "x", "0", "1/150")
+  expect tab.texts(css(".scale"))[..2] == ["0.6666…", "0"]
+
+  // Every row prints as 0 here, and the exact curve still climbs from the bottom to the top.
+  enter_series(tab, "x^2", "0", "0.0000003")
+  expect tab.texts(css(".scale"))[..2] == ["9 × 10⁻¹⁰", "0"]
+  points = tab.attribute(css(".curve"), "points") else ""
+  expect points.starts_with("6.0,182.0 ") and points.ends_with(" 514.0,22.0")
+  expect points.contains(" 260.0,142.0 ")
 }
