@@ -1,5 +1,6 @@
 import test_tabs { BrowserTab, css }
-import ../helpers { enter_series, open_page, set_wheels }
+import ../helpers { enter_series, open_page, reads_as, set_wheels }
+import ../rules/series { series_of }
 
 with test_tabs
 
@@ -63,4 +64,24 @@ test "the curve's scale isn't rounded, however few decimals are printed" {
   points = tab.attribute(css(".curve"), "points") else ""
   expect points.starts_with("6.0,182.0 ") and points.ends_with(" 514.0,22.0")
   expect points.contains(" 260.0,142.0 ")
+}
+
+// Every row prints as 0 or overflows to a single digit, so the scale's far end is an exact value.
+test "the labels read as the ends of the curve and of x, at any size and with either sign" {
+  set_time_limit(240s)
+  tab = open_page()
+  tab.type("Wheels per column", "1")
+  for size in ["/10^30", "/10^9", "/10^7", "/10^5", "/10^4", "/10^3", "*1000", "*10^7", "*10^30"] {
+    for lead in ["3", "-2/3", "0.99999", "-1.00001"] {
+      step = lead + size
+      enter_series(tab, "x", step, step)
+      series = series_of("x", step, step)
+      labels = tab.texts(css(".scale"))
+      expect reads_as(labels[if lead.starts_with("-") { 1 } else { 0 }], series.value(100))
+      for range in tab.texts(css(".range")) {
+        (from, to) = range.replace("x from ", "").cut_text(" to ")
+        expect reads_as(from, series.x(0)) and reads_as(to else "", series.x(100))
+      }
+    }
+  }
 }
