@@ -136,12 +136,34 @@ pub fn in_full(number: Fraction) -> Text {
   ratio(number)
 }
 
-// A number that's short enough to label a chart with.
+// A number that's short enough to label a chart with. It keeps at least three significant figures.
 pub fn brief(number: Fraction) -> Text {
-  exponent = quotient(number.numerator, number.denominator).magnitude.decimal().size - 1
-  if exponent < 9 { return expansion(number, 0, 4) }
-  leading = Fraction(number.numerator, number.denominator.mul(power_of_ten(exponent)))
-  "{expansion(leading, 0, 2)} × 10{superscript(exponent)}"
+  (_, exponent) = lead_and_exponent(number)
+  if -6 <= exponent <= 8 { expansion(number, 0, max(4, 2 - exponent)) } else { scientific(number) }
+}
+
+// A number's first three figures, and its power of ten.
+fn scientific(number: Fraction) -> Text {
+  (lead, exponent) = lead_and_exponent(number)
+  "{expansion(lead, 0, 2)} × 10{superscript(exponent)}"
+}
+
+// Moves the point to just after the first significant figure, so 0.025 is 2.5 with an exponent
+// of -2.
+fn lead_and_exponent(number: Fraction) -> (Fraction, Int) {
+  if number.is_zero() { return (number, 0) }
+  var top = number.numerator, bottom = number.denominator, exponent = 0
+  while top.abs().compare(bottom.mul_int(10)) >= 0 {
+    bottom = bottom.mul_int(10)
+    exponent += 1
+  }
+
+  while top.abs().compare(bottom) < 0 {
+    top = top.mul_int(10)
+    exponent -= 1
+  }
+
+  (Fraction(top, bottom), exponent)
 }
 
 pub fn ratio(number: Fraction) -> Text {
@@ -190,3 +212,6 @@ expect shared_places([Fraction.of(1, 4), Fraction.of(1, 2)]) == 2
 expect shared_places([Fraction.of(1), Fraction.of(4, 3)]) is none
 expect brief(Fraction.of(-12_345_678_901)) == "−1.23… × 10¹⁰"
 expect brief(Fraction.of(245, 2)) == "122.5"
+expect brief(Fraction.of(1, 810)) == "0.00123…"
+expect brief(Fraction.of(-1, 8_100_000)) == "−1.23… × 10⁻⁷"
+expect brief(Fraction.of(0, 7)) == "0"

@@ -5,18 +5,17 @@ import ./fraction { Fraction, power_of_ten }
 import ./row { Mark }
 import ./tabulation { Tabulation }
 
-// The exact curve is placed this many decimals more finely than the printed values.
-const finer_places = 3
-
 pub data Point { exact: F64, printed: F64, mark: Mark }
 pub data ValuePlot { points: List<Point>, lowest: Text, highest: Text }
 
-// The scale is worked out in whole numbers, since the values may be too large or too close for
-// floats.
+// The scale is worked out in whole numbers over one denominator, since the values may be too large
+// or too close for floats, and its labels mustn't be rounded.
 pub fn value_plot(tabulation: Tabulation) -> ValuePlot {
-  places = tabulation.settings.places + finer_places
-  exact = tabulation.rows.map(row => row.exact.rounded(places))
-  printed = tabulation.rows.map(row => row.printed.mul(power_of_ten(finer_places)))
+  exact_bottom = tabulation.rows[0].exact.denominator  // Every row has the same one.
+  printed_bottom = power_of_ten(tabulation.settings.places)
+  bottom = exact_bottom.mul(printed_bottom)
+  exact = tabulation.rows.map(row => row.exact.numerator.mul(printed_bottom))
+  printed = tabulation.rows.map(row => row.printed.mul(exact_bottom))
   var sorted = exact + printed
   sorted.sort_with((a, b) => a.compare(b) < 0)
   (low, high) = (sorted[0], sorted[sorted.size - 1])
@@ -28,8 +27,8 @@ pub fn value_plot(tabulation: Tabulation) -> ValuePlot {
 
   ValuePlot {
     points,
-    lowest: figures.brief(Fraction.decimal(low, places)),
-    highest: figures.brief(Fraction.decimal(high, places)),
+    lowest: figures.brief(Fraction(low, bottom)),
+    highest: figures.brief(Fraction(high, bottom)),
   }
 }
 

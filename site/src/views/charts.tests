@@ -66,6 +66,18 @@ test "the curve's scale isn't rounded, however few decimals are printed" {
   expect points.contains(" 260.0,142.0 ")
 }
 
+test "the curve's scale reaches a printed value that has drifted past it" {
+  tab = open_page()
+  enter_series(tab, "x", "0", "-2/3")
+  set_wheels(tab, 4, 1, 1)
+  tab.click("Skip to the first spoiled row")
+  tab.click("Skip to the last row")
+
+  // A hundred steps of −0.7 make −70, where the curve ends at −66.66….
+  expect tab.texts(css(".scale"))[..2] == ["0", "−70"] and last_dot(tab) == "182.0"
+  expect (tab.attribute(css(".curve"), "points") else "").ends_with(" 514.0,174.4")
+}
+
 // Every row prints as 0 or overflows to a single digit, so the scale's far end is an exact value.
 test "the labels read as the ends of the curve and of x, at any size and with either sign" {
   set_time_limit(240s)
