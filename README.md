@@ -43,9 +43,10 @@ Where the brief is silent, the page does this:
   zero. That's the first row whose running total is negative, even if only by drift, and even if it
   isn't printed yet. Its x is written as the paper writes it.
 - The top wheel's flag gets its carry like any other, but there's no wheel above for it to turn.
-- The labels for the ends of the curve's scale and of x keep their sign, at least three significant
-  figures, and their size, by the point or by a power of ten: `0.00123…` or `−9.99… × 10⁻⁷`. Figures are
-  cut, never rounded, and "…" appears just when one other than 0 has been cut.
+- The number under a column is shortened if it has more than 12 characters. It keeps its sign, at least
+  its first three significant figures, and its size, by the point or by a power of ten: `0.00999…` or
+  `−9.99…×10⁻⁷`. Figures are cut, never rounded, and "…" appears just when one other than 0 has been
+  cut. Zero is `0`. The labels for the ends of the curve's scale and of x keep the same things.
 - A new polynomial, first x or step starts a new table. Changing the wheels keeps the row. While a
   field can't be read, the engine keeps the last polynomial, first x and step that could.
 

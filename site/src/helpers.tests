@@ -40,7 +40,7 @@ pub fn press(tab: BrowserTab, label: Str, times: Int = 1) {
 // "…" it has to be the number itself. With one, it has to have three significant figures, and fall
 // short of the number by less than one in the last of them.
 pub fn reads_as(text: Str, number: Fraction) -> Bool {
-  (front, power) = text.cut_text(" × 10")
+  (front, power) = text.replace(" × ", "×").cut_text("×10")
   exponent = if power is some(raised) { lowered(raised).to_int() else return false } else { 0 }
   unsigned = front.strip_prefix("−") else front
   (whole, after_point) = (unsigned.strip_suffix("…") else unsigned).cut('.')

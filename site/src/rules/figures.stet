@@ -8,6 +8,9 @@ part proofs/figures
 // A number that needs more decimal places than this is written as a ratio.
 const longest_decimal = 40
 
+// A longer number is shortened on the plate under its column. The wheels still show it all.
+const longest_reading = 12
+
 // How a count of the last decimal place is written.
 pub spec fn numeral(units: Int, places: Int) -> [u8] {
   require places >= 0
@@ -140,6 +143,18 @@ pub fn in_full(number: Fraction) -> Text {
 pub fn brief(number: Fraction) -> Text {
   (_, exponent) = lead_and_exponent(number)
   if -6 <= exponent <= 8 { expansion(number, 0, max(4, 2 - exponent)) } else { scientific(number) }
+}
+
+// A column's number, as a count of its last place, in a form that fits under the column.
+pub fn engraved(units: Integer, places: Size) -> Text {
+  whole = fixed(units, places)
+  if whole.char_count() <= longest_reading { return whole }
+  number = Fraction.decimal(units, places)
+  label = brief(number)
+  short = if label.char_count() <= longest_reading { label } else { scientific(number) }
+
+  // A space would look like the gap between two columns.
+  short.replace(" ", "")
 }
 
 // A number's first three figures, and its power of ten.

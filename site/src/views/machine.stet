@@ -5,9 +5,6 @@ import ../workshop
 import ./layout { Layout, plate_height }
 import ./wheel { FigureWheel, Teeth }
 
-// A longer number loses its middle on the plate under its column. The wheels still show it all.
-const longest_reading = 12
-
 live layout = Layout { columns: workshop.columns.size, wheels: workshop.settings.wheels }
 
 pub view Machine() {
@@ -88,9 +85,8 @@ fn metal_at(level: Int) -> Literal {
 
 view Engraving(order: Int) {
   column = workshop.columns.get(order) else return
-  reading = shortened(
-    figures.fixed(column.reading(workshop.tabulation.is_signed[order]), workshop.settings.decimals)
-  )
+  units = column.reading(workshop.tabulation.is_signed[order])
+  reading = figures.engraved(units, workshop.settings.decimals)
   size = min(19.0, 1.45 * @layout.column_pitch() / F64(reading.char_count()))
 
   <g transform="translate({@layout.x(order)} {plate_height / 2.0})">
@@ -118,11 +114,6 @@ view Warning() {
       if mark == :overflowed { "overflow" } else { "drift" }
     </text>
   </g>
-}
-
-fn shortened(number: Str) -> Text {
-  if number.char_count() <= longest_reading { return number }
-  "{number.first_bytes(6)}…{number[number.size - 4..]}"
 }
 
 view PlaceValues() {

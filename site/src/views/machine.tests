@@ -29,18 +29,18 @@ test "the arm is level with the flag that it's about to knock down" {
   expect flag.y < arm.y + arm.height / 2.0 < flag.y + flag.height
 }
 
-test "a long number keeps both of its ends on the plate" {
+test "a long number keeps its sign, its first figures and its size on the plate" {
   tab = open_page()
   tab.type("Wheels per column", "20")
   tab.type("Polynomial", "-1234567890123456")
-  expect totals(tab) == ["−123…3456"]
+  expect totals(tab) == ["−1.23…×10¹⁵"]
 }
 
 test "a tiny number keeps its first figures on the plate, unrounded, and zero is zero" {
   tab = open_page()
   tab.click("Sines")
   set_wheels(tab, 16, 12, 5)
-  expect totals(tab) == ["0", "0.00999…", "0", "−9.99… × 10⁻⁷", "0", "1 × 10⁻¹⁰"]
+  expect totals(tab) == ["0", "0.00999…", "0", "−9.99…×10⁻⁷", "0", "1×10⁻¹⁰"]
 }
 
 test "a long number keeps its point on the plate, and one of 12 characters is left whole" {
@@ -58,7 +58,7 @@ test "the largest engine's numbers show how large they are" {
   tab = open_page()
   tab.click("Full size")
   numbers = totals(tab)
-  expect numbers[..2] == ["1.28 × 10³⁰", "7.63… × 10²⁷"] and numbers[7] == "2.06… × 10¹²"
+  expect numbers[..2] == ["1.28×10³⁰", "7.63…×10²⁷"] and numbers[7] == "2.06…×10¹²"
 }
 
 // Each step spreads the eight columns over many sizes, with both signs.
@@ -87,7 +87,7 @@ test "no number touches its neighbor, on a wide screen or a phone" {
   tab = open_page()
   tab.click("Full size")
 
-  // The second has the longest kind of number, such as −1.23… × 10⁻¹⁰, in all eight columns.
+  // The second has the longest kind of number, such as −1.23…×10⁻¹⁰, in all eight columns.
   for (polynomial, start, step, decimals) in [
     ("x^7", "20000", "17", 0), ("-x^7/11/10^20", "9", "1", 30),
   ] {
