@@ -82,15 +82,16 @@ pub fn lines_of(tabulation: Tabulation) -> List<Line> {
   claim every n, line in result { is_honest(line, settings.series, n, settings.places) }
 
   series = tabulation.settings.series
-
-  // Each x gets as many decimals as the first two need, so that their points line up.
-  x_places = figures.shared_places([series.x(0), series.x(1)])
+  x_places = places_of_x(series)
   List.filled_by(tabulation.rows.size, n => {
     line = line_of(tabulation.rows[n], n, written_x(series, n, x_places))
     proof tells_the_truth(line, tabulation.rows[n], series, n)
     line
   })
 }
+
+// Each x gets as many decimals as the first two need, so that their points line up.
+fn places_of_x(series: Series) -> Size? { figures.shared_places([series.x(0), series.x(1)]) }
 
 fn written_x(series: Series, n: Size, shared_places: Size?) -> Text {
   proved require if shared_places is some(places) {
@@ -136,7 +137,7 @@ fn note_on(row: Row) -> Text {
   }
 }
 
-// A sentence or two on the lines that have been printed so far.
+// A few sentences on the lines that have been printed so far.
 pub fn verdict_on(lines: [Line], tabulation: Tabulation) -> Text {
   // It never calls a spoiled table right, and it counts every spoiled line.
   spec spoiled = lines.count(line => line.mark != :sound)
@@ -154,6 +155,7 @@ pub fn verdict_on(lines: [Line], tabulation: Tabulation) -> Text {
   count = "{marked.size} of {lines.size.with_noun("row")} {if marked.size == 1 { "is" } else { "are" }} marked."
   cause = if first.mark == :overflowed {
     "the result ran out of wheels, which hold only {result_range(tabulation)}."
+      + reason_for_range(tabulation)
   } else {
     "rounding in the setup gave {first.right}{first.wrong} in place of {first.correct}."
       + " {advice_on_drift(tabulation.rows[first.number])}"
@@ -182,6 +184,14 @@ fn result_range(tabulation: Tabulation) -> Text {
 
   highest = lowest.add(count).sub_int(1)
   "{figures.fixed(lowest, settings.decimals)} to {figures.fixed(highest, settings.decimals)}"
+}
+
+// A sentence on why the range is halved, or nothing if it isn't.
+fn reason_for_range(tabulation: Tabulation) -> Text {
+  n = tabulation.first_negative_row() else return ""
+  series = tabulation.settings.series
+  x = written_x(series, n, places_of_x(series))
+  " Half of their range is kept for negative numbers, since the result goes below zero at x = {x}."
 }
 
 expect split_at_error("0.2799", "0.2801") == ("0.2", "799")

@@ -31,3 +31,35 @@ test "the advice on a drift works when it's followed, and only a tie goes withou
     expect 2 * (Int(x).pow(power) * Int(10).pow(places) % divisor.abs()) == divisor.abs()
   }
 }
+
+fn on_two_wheels(polynomial: Str, start: Str, step: Str) -> Tabulation {
+  series = series_of(polynomial, start, step)
+  tabulate(Settings { series, wheels: 2, decimals: 0, places: 0 }, 12)
+}
+
+test "the x at which the result goes below zero is written as the paper writes it" {
+  expect verdict(on_two_wheels("60 - 64x", "0", "0.25")).ends_with(" below zero at x = 1.00.")
+  expect verdict(on_two_wheels("60 - 48x", "0", "1/3")).ends_with(" below zero at x = 4/3.")
+}
+
+test "a verdict on a drift gives no reason for the range, though an overflow follows" {
+  tabulation = on_two_wheels("-20x/3", "0", "1")
+  expect tabulation.rows[2].mark == :drifted and tabulation.rows[12].mark == :overflowed
+  expect verdict(tabulation).ends_with(promise)
+}
+
+// A negative total can wrap round to look positive on the wheels, and a positive one negative.
+test "only an overflow of a signed result gets a reason, which names its first negative total" {
+  first = each(-160, -51, -1, 0, 24, 60, 99, 170)
+  rise = each(-70, -8, -2, 0, 9)
+  printed = each(1, 13)
+  totals = List.filled_by(13, x => first + rise * x)
+  tabulation = on_two_wheels("{first} + {rise}x", "0", "1")
+  said = verdict_on(lines_of(tabulation)[..printed], tabulation)
+  if totals.find_where(total => total < 0) is some(x)
+      and totals[..printed].any(total => not (-50 <= total <= 49)) {
+    expect said.ends_with(" since the result goes below zero at x = {x}.")
+  } else {
+    expect not said.contains("below zero")
+  }
+}

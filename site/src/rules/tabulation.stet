@@ -132,6 +132,11 @@ pub fn Tabulation.row_on_wheels(self, turn: Size, click: Size) -> Row {
   @rows[if click < clicks_in_half(@settings.wheels) { turn } else { turn + 1 }]
 }
 
+// The first row whose running total is below zero, which is why the result column is signed.
+pub fn Tabulation.first_negative_row(self) -> Size? {
+  @engines.find_where(engine => engine.totals[0].negative)
+}
+
 fn goes_negative(engines: [Engine], order: Size) -> Bool {
   claim result == any engine in engines { total_at(engine.totals, order) < 0 }
 

@@ -1,7 +1,9 @@
 import test_tabs { BrowserTab, css, wait }
-import ../helpers { open_page, press }
+import ../helpers { enter_series, open_page, press, set_wheels }
 
 with test_tabs
+
+const halved = "Half of their range is kept for negative numbers, since the result goes below zero"
 
 // Each line on the paper, with its four cells.
 fn printout(tab: BrowserTab) -> List<Text> {
@@ -87,7 +89,32 @@ test "a table that goes negative overflows at half the range" {
   tab.type("Wheels after the point", "1")
   tab.click("Skip to the first spoiled row")
   expect printout(tab)[6..] == ["7 | −49 | −49 | exact", "8 | 36 | −64 | overflow"]
-  expect verdict(tab).ends_with("which hold only −50.0 to 49.9.")
+  expect verdict(tab).ends_with("which hold only −50.0 to 49.9. {halved} at x = 1.")
+}
+
+test "the verdict says why a range is halved, before the negative row is printed" {
+  tab = open_page()
+  enter_series(tab, "99 - x", "0", "1")
+  set_wheels(tab, 2, 0, 0)
+  expect verdict(tab)
+    == "1 of 1 row is marked. At x = 0, the result ran out of wheels, which hold only −50 to 49."
+      + " {halved} at x = 100."
+}
+
+test "a result that goes below zero only by drift is the reason too" {
+  tab = open_page()
+  enter_series(tab, "x^2", "-8", "0.13")
+  set_wheels(tab, 4, 2, 0)
+  expect verdict(tab).ends_with("which hold only −50.00 to 49.99. {halved} at x = −1.89.")
+}
+
+test "an overflow of the whole range needs no reason, even at the last row" {
+  tab = open_page()
+  tab.click("Overflow")
+  tab.click("Skip to the first spoiled row")
+  tab.click("Skip to the last row")
+  expect verdict(tab).starts_with("97 of 101 ")
+    and verdict(tab).ends_with("which hold only 0 to 999.")
 }
 
 test "thirteen figures leave the exact value and its check in sight on a small screen" {
