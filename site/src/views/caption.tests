@@ -1,5 +1,5 @@
 import test_tabs { BrowserTab, css, wait }
-import ../helpers { open_page, press, wheels }
+import ../helpers { enter_series, open_page, press, set_wheels, wheels }
 
 with test_tabs
 
@@ -33,6 +33,27 @@ test "a long carry is counted one flag at a time" {
   expect said(tab).starts_with("Carrying No flag is up")
   press(tab, "Back a turn")
   expect counts(tab) == ["0", "0", "0"]
+}
+
+test "a flag is named by its wheel's place value, on either side of the point" {
+  set_time_limit(120s)
+  tab = open_page()
+  enter_series(tab, "x", "0.9", "0.1")
+  set_wheels(tab, 3, 1, 1)
+  press(tab, "Forward a click", times: 9)
+  expect said(tab)
+    == "Carrying An arm knocks down the flag at ×0.1, and turns the wheel above by one."
+      + " That may raise its flag."
+
+  // In 9.90 + 0.10, the hundredths don't pass 9, and the carry from the tenths ripples upward.
+  tab.type("First x", "9.9")
+  set_wheels(tab, 4, 2, 1)
+  press(tab, "Forward a click", times: 9)
+  expect said(tab).contains(" no flag at ×0.01,")
+  for place in ["×0.1", "×1"] {
+    press(tab, "Forward a click")
+    expect said(tab).contains(" knocks down the flag at {place},")
+  }
 }
 
 test "the carry that's lost in an overflow is pointed out" {
