@@ -1,4 +1,4 @@
-import test_tabs { css }
+import test_tabs { BoundingBox, css }
 import ../helpers { enter_series, open_page, press, reads_as, set_wheels, totals, wheels }
 import ../rules/figures
 import ../rules/fraction { Fraction }
@@ -7,12 +7,32 @@ import ../rules/tabulation { Settings, tabulate }
 
 with test_tabs
 
+fn middle(box: BoundingBox) -> F64 { box.y + box.height / 2.0 }
+
 test "the sums flow from left to right, with the units at the bottom" {
   tab = open_page()
   names = tab.bounding_boxes(css(".name"))
   expect names[3].x < names[2].x < names[1].x < names[0].x
   rims = tab.bounding_boxes(css(".column[data-order='0'] .rim"))
   expect rims[0].y > rims[1].y and rims[0].x < names[0].x < rims[0].x + rims[0].width
+}
+
+test "the dotted line lies between the wheels marked ×1 and ×0.1" {
+  set_time_limit(120s)
+  tab = open_page()
+  enter_series(tab, "x", "0.9", "0.1")
+  for (count, decimals) in [(3, 1), (12, 8), (31, 30)] {
+    set_wheels(tab, count, decimals, 1)
+    expect tab.texts(css(".place"))[decimals - 1..=decimals] == ["×0.1", "×1"]
+    rims = tab.bounding_boxes(css(".column[data-order='0'] .rim"))
+    labels = tab.bounding_boxes(css(".place"))
+    for level, rim in rims { expect rim.y < middle(labels[level]) < rim.y + rim.height }
+    (units, tenths) = (rims[decimals], rims[decimals - 1])
+    expect units.y + units.height < middle(tab.bounding_box(css(".point"))) < tenths.y
+  }
+
+  set_wheels(tab, 3, 0, 0)
+  expect tab.count(css(".point")) == 0
 }
 
 test "a wheel's figures go round in order" {
