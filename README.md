@@ -84,6 +84,15 @@ say what a call returns, but not that it always returns.
 
    The mark that's chosen for the engine's own warning is proved to be that of the number on the result
    wheels. While those are being added to, it stays that of the last row. See `row_on_wheels`.
+4. **A shortened number never misleads.** The text for a column's number or a chart's label is proved to
+   be that number in full, or else its sign and at least three significant figures, cut and not
+   rounded, with "…" just when more follow, and with the right point or exponent. See `brief` and
+   `engraved` in figures.stet. Writing the exponent in raised digits, leaving out the spaces around
+   `×`, keeping a short number whole, and finding the ends of the curve are only tested.
+
+When the verdict reports an overflow of a signed result, it's proved to end with the x of the first row
+whose running total is negative. That this x has the paper's form, and that no other verdict has the
+sentence, is only tested. See `verdict_on` in printout.stet.
 
 It's also proved that adding, negating and multiplying polynomials, and dividing one by a number, give
 the right value at every x (polynomial.stet), and that the worksheet calls a setting "exact" just when
@@ -102,8 +111,9 @@ The rest is only tested:
 - **That the table and the crank follow the fields,** which two claims in workshop.stet check after
   every event of a page test.
 - The polynomial in the paper's heading, the verdict's other words, where the underlining of wrong
-  figures begins, the numbers under the columns, the worksheet's figures, the charts, the commentary
-  and the crank's movement. The tests check which sound is chosen, but not how it sounds.
+  figures begins, that each column has its own number under it and clear of its neighbors, the dotted
+  line for the point, the worksheet's figures, the charts, the commentary and the crank's movement. The
+  tests check which sound is chosen, but not how it sounds.
 
 ## The code
 

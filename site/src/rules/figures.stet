@@ -58,6 +58,30 @@ pub spec fn is_expansion(text: [u8], number: Fraction, least: Int, most: Int) ->
   }
 }
 
+// Whether the text is a number in full, or else cut after three significant figures or more.
+spec fn keeps_figures(text: [u8], number: Fraction) -> Bool {
+  any places: Size {
+    is_expansion(text, number, 0, places)
+      and (number.has_decimal(places)
+        or number.numerator.value().abs() * capacity(places) >= 100 * number.denominator.value())
+  }
+}
+
+// Whether `lead` times ten to the `exponent` is the number. A negative power has a capacity of 1.
+spec fn is_scaled(lead: Fraction, exponent: Int, number: Fraction) -> Bool {
+  lead.numerator.value() * capacity(exponent) * number.denominator.value()
+    == number.numerator.value() * capacity(-exponent) * lead.denominator.value()
+}
+
+// Whether the text keeps a number's sign, figures and size, by its point or by a power of ten.
+spec fn is_true_to(text: [u8], number: Fraction) -> Bool {
+  keeps_figures(text, number) or any lead: Fraction, exponent: Int, front: Text {
+    is_scaled(lead, exponent, number)
+      and keeps_figures(front, lead)
+      and text == front + " × 10" + superscript(exponent)
+  }
+}
+
 pub spec fn is_ratio(text: [u8], number: Fraction) -> Bool {
   any same: Fraction { same.equals(number) and text == top_over_bottom(same) }
 }
@@ -141,12 +165,21 @@ pub fn in_full(number: Fraction) -> Text {
 
 // A number that's short enough to label a chart with. It keeps at least three significant figures.
 pub fn brief(number: Fraction) -> Text {
-  (_, exponent) = lead_and_exponent(number)
-  if -6 <= exponent <= 8 { expansion(number, 0, max(4, 2 - exponent)) } else { scientific(number) }
+  claim is_true_to(result, number)
+
+  (lead, exponent) = lead_and_exponent(number)
+  if exponent < -6 or exponent > 8 { return scientific(number) }
+  places: Size = max(4, 2 - exponent)
+  proof if not number.is_zero() { has_three_figures(number, lead, exponent, places) }
+  expansion(number, 0, places)
 }
 
 // A column's number, as a count of its last place, in a form that fits under the column.
 pub fn engraved(units: Integer, places: Size) -> Text {
+  claim result == numeral(units.value(), places) or any spaced: Text {
+    is_true_to(spaced, Fraction.decimal(units, places)) and result == spaced.replace(" ", "")
+  }
+
   whole = fixed(units, places)
   if whole.char_count() <= longest_reading { return whole }
   number = Fraction.decimal(units, places)
@@ -159,6 +192,8 @@ pub fn engraved(units: Integer, places: Size) -> Text {
 
 // A number's first three figures, and its power of ten.
 fn scientific(number: Fraction) -> Text {
+  claim is_true_to(result, number)
+
   (lead, exponent) = lead_and_exponent(number)
   "{expansion(lead, 0, 2)} × 10{superscript(exponent)}"
 }
@@ -166,14 +201,24 @@ fn scientific(number: Fraction) -> Text {
 // Moves the point to just after the first significant figure, so 0.025 is 2.5 with an exponent
 // of -2.
 fn lead_and_exponent(number: Fraction) -> (Fraction, Int) {
+  claim is_scaled(result.0, result.1, number)
+  claim number.is_zero() or result.0.numerator.value().abs() >= result.0.denominator.value()
+
   if number.is_zero() { return (number, 0) }
   var top = number.numerator, bottom = number.denominator, exponent = 0
   while top.abs().compare(bottom.mul_int(10)) >= 0 {
+    invariant exponent >= 0 and bottom.value() == number.denominator.value() * capacity(exponent)
+    invariant exponent == 0 or top.value().abs() >= bottom.value()
+
     bottom = bottom.mul_int(10)
     exponent += 1
   }
 
   while top.abs().compare(bottom) < 0 {
+    invariant top.value() == number.numerator.value() * capacity(-exponent)
+    invariant bottom.value() == number.denominator.value() * capacity(exponent)
+    invariant exponent <= 0 or top.value().abs() >= bottom.value()
+
     top = top.mul_int(10)
     exponent -= 1
   }

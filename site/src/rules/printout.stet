@@ -137,11 +137,25 @@ fn note_on(row: Row) -> Text {
   }
 }
 
+spec fn ends_with_reason(text: [u8], tabulation: Tabulation) -> Bool {
+  any n: Size, x: Text {
+    tabulation.first_goes_negative_at(n)
+      and is_x(x, tabulation.settings.series, n)
+      and text.ends_with(" goes below zero at x = " + x + ".")
+  }
+}
+
 // A few sentences on the lines that have been printed so far.
 pub fn verdict_on(lines: [Line], tabulation: Tabulation) -> Text {
   // It never calls a spoiled table right, and it counts every spoiled line.
   spec spoiled = lines.count(line => line.mark != :sound)
   claim if spoiled > 0 { result.starts_with("{spoiled} of ") }
+
+  // An overflow of a signed result ends with the x at which that first goes below zero.
+  claim if lines.filter(line => line.mark != :sound).first()?.mark == Mark.overflowed
+      and tabulation.is_signed[0] {
+    ends_with_reason(result, tabulation)
+  }
 
   marked = lines.filter(line => line.mark != :sound)
   first = marked.first() else {
@@ -188,6 +202,8 @@ fn result_range(tabulation: Tabulation) -> Text {
 
 // A sentence on why the range is halved, or nothing if it isn't.
 fn reason_for_range(tabulation: Tabulation) -> Text {
+  claim if tabulation.is_signed[0] { ends_with_reason(result, tabulation) } else { result == "" }
+
   n = tabulation.first_negative_row() else return ""
   series = tabulation.settings.series
   x = written_x(series, n, places_of_x(series))

@@ -26,6 +26,10 @@ pub type Tabulation {
   claim are_cranked(@engines, @settings)
   claim @rows.size == @engines.size and @is_signed.size == @engines[0].columns.size
   claim every n, row in @rows { is_checked(row, n, @engines[n], @settings, @is_signed[0]) }
+  // A column that's never negative has the whole range of its wheels.
+  claim every order, is_signed in @is_signed {
+    is_signed == any engine in @engines { total_at(engine.totals, order) < 0 }
+  }
 
 // Whether the engine holds the starting differences, each rounded to the wheels after the point,
 // and has counted no flags yet.
@@ -98,11 +102,6 @@ pub fn tabulate(settings: Settings, turns: Size) -> Tabulation {
     }
   }
 
-  // A column that's never negative has the whole range of its wheels.
-  claim every order, is_signed in result.is_signed {
-    is_signed == any engine in result.engines { total_at(engine.totals, order) < 0 }
-  }
-
   engines = crank(settings, turns)
   is_signed = List.filled_by(engines[0].columns.size, order => goes_negative(engines, order))
   rows = List.filled_by(engines.size, n => print(settings, engines[n], is_signed[0], n))
@@ -132,9 +131,18 @@ pub fn Tabulation.row_on_wheels(self, turn: Size, click: Size) -> Row {
   @rows[if click < clicks_in_half(@settings.wheels) { turn } else { turn + 1 }]
 }
 
+pub spec fn Tabulation.first_goes_negative_at(self, n: Int) -> Bool {
+  0 <= n < @engines.size
+    and total_at(@engines[n].totals, 0) < 0
+    and every earlier in 0..n { total_at(@engines[earlier].totals, 0) >= 0 }
+}
+
 // The first row whose running total is below zero, which is why the result column is signed.
 pub fn Tabulation.first_negative_row(self) -> Size? {
-  @engines.find_where(engine => engine.totals[0].negative)
+  claim (result is not none) == @is_signed[0]
+  claim if result is some(n) { @first_goes_negative_at(n) }
+
+  @engines.find_where(engine => engine.totals[0].compare(Integer.from_int(0)) < 0)
 }
 
 fn goes_negative(engines: [Engine], order: Size) -> Bool {

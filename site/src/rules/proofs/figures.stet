@@ -20,6 +20,19 @@ proof fn has_longer_decimal(number: Fraction, places: Int, more: Int) {
   if places < more { has_longer_decimal(number, places + 1, more) }
 }
 
+// Two places past its first significant figure, a number has three of them.
+proof fn has_three_figures(number: Fraction, lead: Fraction, exponent: Int, places: Int) {
+  require is_scaled(lead, exponent, number)
+  require lead.numerator.value().abs() >= lead.denominator.value()
+  require places >= 2, places >= 2 - exponent
+  decreases places
+  claim number.numerator.value().abs() * capacity(places) >= 100 * number.denominator.value()
+
+  prove number.numerator.value().abs() * capacity(-exponent) >= number.denominator.value()
+
+  if places > max(2, 2 - exponent) { has_three_figures(number, lead, exponent, places - 1) }
+}
+
 // Padding counts characters, and `numeral` counts bytes.
 proof fn one_byte_each(digits: [u8]) {
   require every digit in digits { '0' <= digit <= '9' }
