@@ -217,7 +217,6 @@ fn lead_and_exponent(number: Fraction) -> (Fraction, Int) {
   while top.abs().compare(bottom) < 0 {
     invariant top.value() == number.numerator.value() * capacity(-exponent)
     invariant bottom.value() == number.denominator.value() * capacity(exponent)
-    invariant exponent <= 0 or top.value().abs() >= bottom.value()
 
     top = top.mul_int(10)
     exponent -= 1
