@@ -198,8 +198,7 @@ fn scientific(number: Fraction) -> Text {
   "{expansion(lead, 0, 2)} × 10{superscript(exponent)}"
 }
 
-// Moves the point to just after the first significant figure, so 0.025 is 2.5 with an exponent
-// of -2.
+// Moves the point to just after the first significant figure, so 0.025 gives 2.5 and -2.
 fn lead_and_exponent(number: Fraction) -> (Fraction, Int) {
   claim is_scaled(result.0, result.1, number)
   claim number.is_zero() or result.0.numerator.value().abs() >= result.0.denominator.value()
