@@ -18,7 +18,31 @@ the arrow keys move by one click or one turn, and Run starts a motor. If the eng
 too wide for the window, Tab to it, and the arrows scroll it instead.
 
 The paper puts each printed value beside the exact one. Below it are charts of the values and their
-errors, and the working from which the starting differences come.
+errors, and the working from which the starting differences come. In a window of 1280 × 800, the crank,
+the commentary and the forecast are all in view in every example.
+
+### Choosing the wheels
+
+For a polynomial, first x, step and decimals printed, a *choice* is any number of wheels per column,
+with at least the printed decimals after the point. Of the choices with no overflowed row, the *best*
+has the fewest drifted rows, then the fewest wheels per column, then the fewest after the point. If
+every choice overflows, the best is 31 wheels, with only the printed decimals after the point.
+
+- **The forecast,** by the sliders, speaks of the whole table, wherever the crank is. If every row will
+  be right, it says so, and names the best if that has fewer wheels per column. Otherwise it says how
+  many rows will be marked and the first one's x, as the paper writes it. Then it names the best, or
+  says that no choice prints them all right.
+- **"Choose the wheels for me"** starts off. While it's on, the wheels are the best, and the decimals
+  printed run from 0 to 30. It starts from the decimals printed as shown, and forgets any that were
+  squeezed out. Moving a wheel slider or picking an example turns it off, and turning it off moves no
+  slider. Its changes keep the row.
+- **"What each wheel buys"** has a bar for each number of wheels after the point, from the decimals
+  printed to 30. It counts the rows that would drift, given unlimited wheels before the point.
+
+While a field can't be read, all three follow the table that the engine kept. On Full size, a new step
+shows within a fifth of a second.
+
+### Other rules
 
 Where the brief is silent, the page does this:
 
@@ -26,7 +50,8 @@ Where the brief is silent, the page does this:
   first x and the step can be decimals or fractions, and are kept exactly.
 - In a formula, `×`, `·` and factors side by side all multiply, from left to right with division, so
   `1/2x` is half of x. `2·5` is refused, since it could mean 2.5 or 10. A power can be written as
-  `2^10`, `2**10` or `2¹⁰`.
+  `2^10`, `2^(10)`, `2**10` or `2¹⁰`. The polynomial may begin with one `y =` or `f(x) =`, but the first
+  x and the step may not.
 - Starting differences are rounded to the wheels after the point, and the printer rounds the result to
   the decimals printed. Ties go away from zero. So a row whose exact value is a tie can drift however
   many wheels there are, and the verdict says so.
