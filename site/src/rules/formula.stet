@@ -30,12 +30,18 @@ pub table Mistake | advice: Str {
   has_x           | "This has to be a plain number, with no x."
 }
 
-pub fn read_polynomial(text: Str) -> Polynomial {
+pub fn read_polynomial(text: Str) -> Polynomial { read_formula(text, may_be_named: true) }
+
+pub fn read_number(text: Str) -> Fraction {
+  read_formula(text).as_constant() else fail Mistake.has_x
+}
+
+fn read_formula(text: Str, may_be_named: Bool = false) -> Polynomial {
   if text.size > longest_formula { fail Mistake.too_long }
   if has_raised_point(text) { fail Mistake.raised_point }
   plain = respelled(text)
   if plain.is_blank() { fail Mistake.empty }
-  var input = scan.new(plain)
+  var input = scan.new(if may_be_named { without_name(plain) } else { plain })
   polynomial = read_sum(edit input)
   match input.skip_to_token() {
     none => polynomial
@@ -43,8 +49,10 @@ pub fn read_polynomial(text: Str) -> Polynomial {
   }
 }
 
-pub fn read_number(text: Str) -> Fraction {
-  read_polynomial(text).as_constant() else fail Mistake.has_x
+// Takes one "y =" or "f(x) =" off the front, however it's spaced.
+fn without_name(plain: Str) -> Str {
+  (name, some(formula)) = plain.cut('=') else return plain
+  if name.words().list().join("") is "y" | "f(x)" { formula } else { plain }
 }
 
 // 2·5 is two and a half in an old British table, and ten elsewhere, so either guess could be wrong.
@@ -122,12 +130,21 @@ fn read_factor(edit input: Scanner) -> Polynomial fails Mistake {
   if input.eat_token("+") { return read_factor(edit input) }
   base = read_base(edit input)
   if not input.eat_token("^") { return base }
-  written = input.eat_word(digits)
-  if written.is_empty() or input.peek_byte() == '.' { fail Mistake.bad_power }
-  exponent = u8.of(written.to_int() else fail Mistake.too_long) else fail Mistake.too_long
+  exponent = read_exponent(edit input)
   var power = Polynomial.constant(Fraction.of(1))
   for _ in 0..exponent { power = within_limits(power.times(base)) }
   power
+}
+
+fn read_exponent(edit input: Scanner) -> u8 {
+  is_bracketed = input.eat_token("(")
+  written: Text = input.eat_word(digits)
+  if written.is_empty() or input.peek_byte() == '.' { fail Mistake.bad_power }
+  if is_bracketed and not input.eat_token(")") {
+    fail if input.skip_to_token() is none { Mistake.unmatched } else { Mistake.bad_power }
+  }
+
+  u8.of(written.to_int() else fail Mistake.too_long) else fail Mistake.too_long
 }
 
 fn read_base(edit input: Scanner) -> Polynomial fails Mistake {

@@ -32,6 +32,31 @@ test "a run of raised digits is one power, and a plain digit isn't part of it" {
   expect read_polynomial("2¹0") fails Mistake.no_operator
 }
 
+test "a polynomial may begin with one name, and a number with none" {
+  for text in ["y = x^2", "f(x)=x^2", " Y=X²", "F ( x )\u{a0}= x^2"] { expect reads(text) == "x²" }
+  expect reads("y = -3") == "−3"
+  expect read_polynomial("y =") fails Mistake.unfinished
+  for text in ["y = y = x", "y = f(x) = x", "x^2 = 4", "x = y", "= x", "y == x", "2y = x", "y x"] {
+    expect read_polynomial(text) fails Mistake.unreadable
+  }
+
+  expect read_number("y = 1") fails Mistake.unreadable
+  expect read_number("f(x) = 1") fails Mistake.unreadable
+}
+
+test "a power's brackets hold a whole number, and nothing more" {
+  expect ["x^(2)", "x ** ( 2 )"].all(text => reads(text) == "x²")
+  expect reads("x^(2)(x + 1)/2") == "x³/2 + x²/2"
+    and read_number("1/10^(3)") == Fraction.of(1, 1000)
+  for text in ["x^(1/2)", "x^(2.5)", "x^(-1)", "x^(x)", "x^(2x)", "x^(1 + 1)", "x^()", "x^(2)^3"] {
+    expect read_polynomial(text) fails Mistake.bad_power
+  }
+
+  expect read_polynomial("x^(2") fails Mistake.unmatched
+  expect read_polynomial("x^(2)3") fails Mistake.no_operator
+  expect read_polynomial("x^(8)") fails Mistake.degree_too_high
+}
+
 test "a decimal with a raised point isn't taken for a product" {
   expect read_number("0·1") fails Mistake.raised_point
   expect read_polynomial("3·14159x^2") fails Mistake.raised_point
@@ -59,7 +84,7 @@ const number_marks: List<Text> = [
 
 test "a mark inside a number is read as a decimal point or refused" (whole: u8, decimals: u16) {
   for mark in number_marks {
-    for place in ["#", "#x", "x + #", "x/#", "(#)^2", "2^#", "x·#"] {
+    for place in ["#", "#x", "x + #", "x/#", "(#)^2", "2^#", "2^(#)", "x·#"] {
       polynomial = read_polynomial(place.replace("#", "{whole}{mark}{decimals}")) catch _ {
         continue
       }
@@ -101,7 +126,9 @@ test "what's written reads back as the same polynomial" (a: i8, b: i8, c: i8, d:
   expect read_polynomial(polynomial.written()) == polynomial
 }
 
-const pieces: List<Text> = ["x", "0", "7", ".", "+", "-", "*", "/", "^", "(", ")", " ", "²", "é"]
+const pieces: List<Text> = [
+  "x", "0", "7", ".", "+", "-", "*", "/", "^", "(", ")", " ", "²", "é", "y", "=",
+]
 
 test "any run of signs is either read or refused" (choices: List<u8>) {
   polynomial = read_polynomial(choices.map(it => pieces[it % pieces.size]).join("")) catch _ {
@@ -142,7 +169,7 @@ table Operator | sign: Str {
   obelus       | "\u{a0}÷\u{a0}"
 }
 
-type Raising = caret | stars | raised
+type Raising = caret | brackets | stars | raised
 type Exponent = Int where 0 <= it <= 12
 
 type Formula =
@@ -214,6 +241,7 @@ fn raised(base: Typed, raising: Raising, exponent: Exponent) -> Typed? {
   if base.digits > 1000 { return none }
   written = match raising {
     :caret => "^{exponent}"
+    :brackets => "^({exponent})"
     :stars => " ** {exponent}"
     :raised => raised_digits[exponent]
   }

@@ -16,6 +16,23 @@ test "a typed polynomial gets its starting differences" {
   expect remark(tab) == "The engine is set for x² + 3x + 2, which takes 3 columns."
 }
 
+test "the polynomial may have a name or a bracketed power, but the step can't have a name" {
+  tab = open_page()
+  for text in ["y = x^2", "f(x)=x^2", "x^(2)"] {
+    tab.click("Cubes")
+    tab.type("Polynomial", text)
+    expect tab.is_visible("A table of x²") and totals(tab) == ["1", "3", "2"]
+  }
+
+  for text in ["y =", "y = y = x", "x^2 = 4", "x^(1/2)"] {
+    tab.type("Polynomial", text)
+    expect tab.attribute("Polynomial", "aria-invalid") == "true"
+  }
+
+  tab.type("Step", "y = 1")
+  expect tab.attribute("Step", "aria-invalid") == "true"
+}
+
 test "a negative difference goes on the wheels as its complement" {
   tab = open_page()
   tab.click("Thrown ball")
