@@ -4,7 +4,8 @@ import ./column { adding_clicks }
 pub const printing_clicks = 3
 
 // Babbage's second design had 31 wheels to a column.
-pub type WheelCount = Int where 1 <= it <= 31
+pub const most_wheels = 31
+pub type WheelCount = Int where 1 <= it <= most_wheels
 
 // The columns that are added to in one half of a turn. The result is column 0, so it's even.
 pub type Half = even | odd

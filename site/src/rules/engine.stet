@@ -29,6 +29,15 @@ pub spec fn total_at(totals: [Integer], order: Int) -> Int {
   if 0 <= order < totals.size { totals[order].value() } else { 0 }
 }
 
+// A turn's additions on the totals alone, which is far quicker than turning the wheels.
+pub fn totals_after_turn(totals: [Integer]) -> List<Integer> {
+  List.filled_by(totals.size, order => {
+    if order + 1 == totals.size { return totals[order] }
+    sum = totals[order].add(totals[order + 1])
+    if order % 2 == 1 and order + 2 < totals.size { sum.add(totals[order + 2]) } else { sum }
+  })
+}
+
 // How far a column's own addition has got, `clicks` into a turn. The odd ones wait for the even.
 pub spec fn own_clicks(order: Int, clicks: Int, wheels: Int) -> Int {
   if order % 2 == 0 { clicks } else { clicks - adding_clicks - wheels }
