@@ -22,6 +22,8 @@ pub fn set_wheels(tab: BrowserTab, count: Int, decimals: Int, places: Int) {
   if decimals > 0 { tab.type("Decimals printed", "{places}") }
 }
 
+pub fn forecast(tab: BrowserTab) -> Text { tab.texts(css(".forecast")).join("") }
+
 // The digits on a column's wheels, from the top down.
 pub fn wheels(tab: BrowserTab, order: Int) -> Text {
   tab.texts(css(".column[data-order='{order}'] .reading")).reversed().join("")

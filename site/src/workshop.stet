@@ -1,8 +1,11 @@
 // The page's state: what's been entered, and where the crank is. All the rest is derived.
+import ./rules/choice { best_choice }
 import ./rules/crank { Crank, Direction, Stride }
 import ./rules/cycle { beat_at }
 import ./rules/entries { Entries }
 import ./rules/examples { Example, entries_for, turns_in_table }
+import ./rules/printout { lines_of }
+import ./rules/survey { Survey }
 import ./rules/tabulation { tabulate }
 
 pub var entries = entries_for(:cubes)
@@ -22,6 +25,12 @@ pub live turns_a_second = F64(1 << @speed) / 16.0
 
 pub live settings = @entries.settings_for(@series)
 pub live tabulation = tabulate(@settings, turns_in_table)
+pub live all_lines = lines_of(@tabulation)
+
+// This is apart so that the survey isn't made again whenever a wheel slider moves.
+live places = @entries.usable_places()
+pub live survey = Survey(@series, @places, turns_in_table)
+pub live best = best_choice(@survey)
 
 // These are apart so that the columns are worked out once a click, and not once a frame.
 pub live turn = @crank.position().turn

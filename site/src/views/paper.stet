@@ -2,7 +2,7 @@
 import icons { Icon }
 import extra/data_table
 import ../rules/examples { turns_in_table }
-import ../rules/printout { Line, lines_of, verdict_on }
+import ../rules/printout { Line, verdict_on }
 import ../workshop
 
 // A line with more figures than this is set in smaller type, so that it wraps less often.
@@ -11,9 +11,8 @@ const longest_line = 22
 // A longer number wraps when there's no room for it. paper.css keeps it at least this wide.
 const longest_unbroken = 6
 
-live all_lines = lines_of(workshop.tabulation)
-live lines: List<Line> = @all_lines[..=workshop.turn]
-live first_marked = @all_lines.find_where(line => line.mark != :sound)
+live lines: List<Line> = workshop.all_lines[..=workshop.turn]
+live first_marked = workshop.all_lines.find_where(line => line.mark != :sound)
 
 pub view Paper() {
   live columns = [

@@ -19,11 +19,15 @@ input { min-width: 0; width: 100% }
 .slider span { display: flex; justify-content: space-between; gap: 0.5rem }
 .slider b { color: var(--brass) }
 
-#remark { color: var(--muted-foreground); overflow-wrap: anywhere }
+/* The forecast goes under the sliders, and the remark under the fields that it's about. */
+.remarks { display: grid; grid-template-columns: minmax(0, 4.6fr) minmax(0, 5.1fr); gap: 0.4rem 1.1rem }
+#remark { order: -1; color: var(--muted-foreground); line-height: 1.35; overflow-wrap: anywhere }
 strong { color: #ff9a85 }
 
 @media (max-width: 62rem) {
   .fields { grid-template-columns: 2fr 1.4fr 1.4fr }
+  .remarks { grid-template-columns: minmax(0, 1fr) }
+  #remark { order: 0 }
 }
 
 @media (max-width: 40rem) {

@@ -4,6 +4,7 @@ import ../rules/entries { Entries, mistake_in_number, mistake_in_polynomial }
 import ../rules/examples { Example, entries_for }
 import ../rules/formula { Mistake }
 import ../workshop
+import ./advisor { Advisor }
 
 live chosen = Example.all.first_where(example => entries_for(example) == workshop.entries)
 
@@ -63,7 +64,7 @@ pub view Setup() {
         on.choose={workshop.enter(Entries { ..workshop.entries, places: value })}
       />
     </div>
-    <p id="remark" role="status"><Remark/></p>
+    <div class="remarks"><Advisor/><p id="remark" role="status"><Remark/></p></div>
   </section>
 }
 

@@ -1,0 +1,25 @@
+// Says what the whole table will be like, and which wheels would do better.
+import ./choice { Choice }
+import ./printout { Line }
+
+// `lines` are all those of the paper that `wheels` will print, so the two can't disagree.
+pub fn forecast_of(lines: [Line], wheels: Int, best: Choice) -> Text {
+  marked = lines.filter(line => line.mark != :sound)
+  first = marked.first() else {
+    right = "These wheels will print all {lines.size} rows right."
+    return if best.wheels < wheels { "{right} So would {name_of(best)}." } else { right }
+  }
+
+  remedy = if best.is_right {
+    "All would be right on {name_of(best)}."
+  } else {
+    "No choice of wheels prints them all right."
+  }
+
+  "{marked.size} of {lines.size} rows will be marked, first at x = {first.x}. {remedy}"
+}
+
+fn name_of(choice: Choice) -> Text {
+  wheels = if choice.wheels == 1 { "1 wheel" } else { "{choice.wheels} wheels" }
+  if choice.decimals == 0 { wheels } else { "{wheels}, with {choice.decimals} after the point" }
+}
