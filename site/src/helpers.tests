@@ -16,10 +16,26 @@ pub fn enter_series(tab: BrowserTab, polynomial: Str, start: Str, step: Str) {
   tab.type("Step", step)
 }
 
+// Unlike typing, this doesn't pass through the text's beginnings, which may be readable.
+pub fn paste_over(tab: BrowserTab, field: Str, text: Str) {
+  tab.type(field, "")
+  tab.paste(field, text)
+}
+
 pub fn set_wheels(tab: BrowserTab, count: Int, decimals: Int, places: Int) {
   tab.type("Wheels per column", "{count}")
   tab.type("Wheels after the point", "{decimals}")
   if decimals > 0 { tab.type("Decimals printed", "{places}") }
+}
+
+pub const switch_label = "Choose the wheels for me"
+
+// The wheels per column, the wheels after the point and the decimals printed, as they're labeled.
+// Each slider's thumb has to agree with its label.
+pub fn sliders(tab: BrowserTab) -> Text {
+  thumbs = ["Wheels per column", "Wheels after the point", "Decimals printed"].map(it => tab.value(it))
+  expect tab.texts(css(".slider b")) == thumbs
+  thumbs.join(", ")
 }
 
 pub fn forecast(tab: BrowserTab) -> Text { tab.texts(css(".forecast")).join("") }

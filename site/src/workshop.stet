@@ -11,12 +11,21 @@ import ./rules/tabulation { tabulate }
 pub var entries = entries_for(:cubes)
 pub var crank = Crank(entries_for(:cubes).wheels)
 
+// While this is true, the entries' wheels are kept at the best.
+pub var is_choosing = false
+
 // This is the last one that could be read, so the engine stands still while a field is half typed.
 var series = entries_for(:cubes).series() else panic("the first example is unreadable")
 
 // The table is for what's in the fields whenever they can be read, and the crank fits the engine.
 tested claim if @entries.series() is some(entered) { entered == @series }
 tested claim @crank.wheels == @entries.wheels
+
+// The advice is about the table on the paper, and the switch keeps the engine to it.
+tested claim @survey.series == @settings.series and @survey.places == @settings.places
+tested claim if @is_choosing {
+  @settings.wheels == @best.wheels and @settings.decimals == @best.decimals
+}
 
 // Each notch doubles the speed, from 16 seconds a turn to 8 turns a second.
 pub type Speed = Int where 0 <= it <= 7
@@ -27,8 +36,8 @@ pub live settings = @entries.settings_for(@series)
 pub live tabulation = tabulate(@settings, turns_in_table)
 pub live all_lines = lines_of(@tabulation)
 
-// This is apart so that the survey isn't made again whenever a wheel slider moves.
-live places = @entries.usable_places()
+// While the wheels are chosen for the visitor, they make room for the decimals printed.
+live places = if @is_choosing { @entries.places } else { @entries.usable_places() }
 pub live survey = Survey(@series, @places, turns_in_table)
 pub live best = best_choice(@survey)
 
@@ -52,13 +61,27 @@ pub fn enter(changed: Entries) {
   if changed.series() is some(entered) and entered != @series {
     @series = entered
     go_to(0)
-  } else {
-    @crank = @crank.refitted(changed.wheels)
   }
+
+  if @is_choosing { @entries = Entries { ..changed, wheels: @best.wheels, decimals: @best.decimals } }
+  @crank = @crank.refitted(@entries.wheels)
+}
+
+// For a change that sets the wheels, which the switch would only undo.
+pub fn enter_by_hand(changed: Entries) {
+  @is_choosing = false
+  enter(changed)
+}
+
+pub fn set_choosing(is_on: Bool) {
+  @is_choosing = is_on
+
+  // Decimals that were squeezed out are forgotten, so that it starts from those that are shown.
+  if is_on { enter(Entries { ..@entries, places: @entries.usable_places() }) }
 }
 
 pub fn load(example: Example) {
-  enter(entries_for(example))
+  enter_by_hand(entries_for(example))
   go_to(0)
 }
 

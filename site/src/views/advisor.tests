@@ -1,5 +1,7 @@
-import test_tabs { BrowserTab, css }
-import ../helpers { enter_series, forecast, open_page, set_wheels }
+import test_tabs { BrowserTab, css, wait }
+import ../helpers {
+  enter_series, forecast, open_page, paste_over, press, set_wheels, sliders, switch_label, wheels,
+}
 
 with test_tabs
 
@@ -63,6 +65,8 @@ test "nothing is offered when every choice overflows" {
   tab.click("Full size")
   tab.type("First x", "26000")
   expect forecast(tab) == "52 of 101 rows will be marked, first at x = 26833. {no_choice}"
+  tab.click(switch_label)
+  expect sliders(tab) == "31, 0, 0"
 }
 
 test "the forecast writes a ratio as the paper does, and keeps to the table while a field is broken" {
@@ -73,4 +77,105 @@ test "the forecast writes a ratio as the paper does, and keeps to the table whil
   expect said.starts_with("99 of 101 rows will be marked, first at x = 4/3. All would be right on ")
   tab.type("First x", "?")
   expect forecast(tab) == said
+}
+
+fn position(tab: BrowserTab) -> Text? { tab.attribute(css(".dial"), "aria-valuetext") }
+
+test "the switch starts off, and then the wheels follow the decimals printed up to 30" {
+  tab = open_page()
+  tab.type("Step", "0.1")
+  expect not tab.is_checked(switch_label) and sliders(tab) == "7, 0, 0"
+  tab.click(switch_label)
+  expect sliders(tab) == "7, 3, 0" and forecast(tab) == all_right
+  press(tab, "Forward a turn")
+  tab.type("Decimals printed", "5")
+  expect sliders(tab) == "9, 5, 5" and wheels(tab, 0) == "000133100"
+  expect tab.texts(css(".printed")) == ["1.00000", "1.33100"]
+  tab.type("Decimals printed", "28")
+  expect sliders(tab) == "31, 28, 28"
+  expect forecast(tab) == "11 of 101 rows will be marked, first at x = 10.0. {no_choice}"
+  tab.type("Decimals printed", "30")
+  expect sliders(tab) == "31, 30, 30" and tab.attribute("Decimals printed", "max") == "30"
+  tab.type("Decimals printed", "0")
+  expect sliders(tab) == "7, 3, 0" and tab.is_checked(switch_label)
+}
+
+test "the switch mends a spoiled row in place, and a wheel slider takes over from it" {
+  tab = open_page()
+  tab.click("Circle areas")
+  tab.click("Skip to the first spoiled row")
+  tab.click(switch_label)
+  expect sliders(tab) == "11, 8, 2" and position(tab) == "Turn 26, click 0"
+  expect tab.texts(css(".printed")).last() == "40.72" and tab.count(css(".note.drifted")) == 0
+  tab.type("Wheels after the point", "7")
+  expect not tab.is_checked(switch_label) and sliders(tab) == "11, 7, 2"
+  expect forecast(tab).starts_with("1 of 101 rows will be marked, ")
+  tab.click(switch_label)
+  tab.type("Wheels per column", "12")
+  expect not tab.is_checked(switch_label) and sliders(tab) == "12, 8, 2"
+  expect position(tab) == "Turn 26, click 0"
+}
+
+test "an example turns the switch off, and stays spoiled" {
+  tab = open_page()
+  tab.click("Sines")
+  tab.click(switch_label)
+  expect sliders(tab) == "13, 12, 5"
+  tab.click("Overflow")
+  expect not tab.is_checked(switch_label) and sliders(tab) == "3, 0, 0"
+}
+
+test "the wheels follow the polynomial, the first x and the step, and each starts a new table" {
+  tab = open_page()
+  tab.click(switch_label)
+  for (polynomial, start, step, best) in [
+    ("500 - 5x", "0", "1", "3, 0, 0"),
+    ("500 - 6x", "0", "1", "4, 0, 0"),
+    ("499 - 6x", "0", "1", "3, 0, 0"),
+    ("499 - 6x", "-1", "1", "4, 0, 0"),
+    ("499 - 6x", "-1", "100", "6, 0, 0"),
+    ("x/12", "0", "1", "4, 3, 0"),
+  ] {
+    press(tab, "Forward a turn")
+    enter_series(tab, polynomial, start, step)
+    expect sliders(tab) == best and position(tab) == "Turn 0, click 0"
+  }
+
+  expect forecast(tab) == "8 of 101 rows will be marked, first at x = 6. {no_choice}"
+}
+
+test "while a field can't be read, the switch goes by the table that the engine kept" {
+  tab = open_page()
+  enter_series(tab, "x/12", "0", "1")
+  tab.click(switch_label)
+  said = forecast(tab)
+  paste_over(tab, "Polynomial", "x/")
+  expect sliders(tab) == "4, 3, 0" and forecast(tab) == said
+  tab.type("Wheels per column", "20")
+  tab.click(switch_label)
+  expect sliders(tab) == "4, 3, 0" and tab.value("Polynomial") == "x/"
+  tab.type("Decimals printed", "1")
+  expect sliders(tab) == "5, 4, 1" and tab.is_visible("A table of x/12")
+}
+
+test "the switch forgets decimals that were squeezed out, and turning it off moves nothing" {
+  tab = open_page()
+  tab.click("Thrown ball")
+  tab.type("Wheels per column", "2")
+  expect sliders(tab) == "2, 1, 1"
+  tab.click(switch_label)
+  expect sliders(tab) == "6, 3, 1"
+  tab.click(switch_label)
+  expect sliders(tab) == "6, 3, 1" and tab.attribute("Decimals printed", "max") == "3"
+  tab.type("Step", "0.001")
+  expect sliders(tab) == "6, 3, 1" and not tab.is_checked(switch_label)
+}
+
+test "the motor runs on while the switch changes the wheels" {
+  tab = open_page()
+  tab.click("Circle areas")
+  tab.click("Run")
+  wait(5s)
+  tab.click(switch_label)
+  expect tab.is_visible("Pause") and tab.texts(css(".count")) == ["1"]
 }

@@ -1,5 +1,6 @@
 // The examples, and the fields in which a visitor sets the engine up.
 import ../keys
+import ../rules/cycle { most_wheels }
 import ../rules/entries { Entries, mistake_in_number, mistake_in_polynomial }
 import ../rules/examples { Example, entries_for }
 import ../rules/formula { Mistake }
@@ -46,21 +47,21 @@ pub view Setup() {
         label="Wheels per column"
         count={entries.wheels}
         least={1}
-        most={31}
-        on.choose={workshop.enter(Entries { ..workshop.entries, wheels: value })}
+        most={most_wheels}
+        on.choose={workshop.enter_by_hand(Entries { ..workshop.entries, wheels: value })}
       />
       <Count
         label="Wheels after the point"
         count={entries.usable_decimals()}
         least={0}
         most={entries.wheels - 1}
-        on.choose={workshop.enter(Entries { ..workshop.entries, decimals: value })}
+        on.choose={workshop.enter_by_hand(Entries { ..workshop.entries, decimals: value })}
       />
       <Count
         label="Decimals printed"
         count={entries.usable_places()}
         least={0}
-        most={entries.usable_decimals()}
+        most={if workshop.is_choosing { most_wheels - 1 } else { entries.usable_decimals() }}
         on.choose={workshop.enter(Entries { ..workshop.entries, places: value })}
       />
     </div>
