@@ -4,6 +4,7 @@ import ./views/caption { Caption }
 import ./views/charts { Charts }
 import ./views/controls { Controls }
 import ./views/dial { Dial }
+import ./views/gains { Gains }
 import ./views/guide { Guide }
 import ./views/machine { Machine }
 import ./views/paper { Paper }
@@ -22,7 +23,7 @@ view Page() {
       <section class="works" aria-label="Engine"><Machine/><Caption/></section>
       <Paper/>
     </div>
-    <div class="notes"><Charts/><Working/><Guide/></div>
+    <div class="notes"><Gains/><Charts/><Working/><Guide/></div>
     <Tooltips/>
   </main>
 }
