@@ -3,6 +3,7 @@ ul {
   display: grid;
   grid-template-columns: repeat(auto-fill, minmax(max(1.8rem, 3.2%), 1fr));
   gap: 0.75rem 0;
+  min-height: 10.5rem;
   margin: 0;
   padding: 0;
   list-style: none;
@@ -11,7 +12,6 @@ ul {
 .gain {
   display: grid;
   align-content: end;
-  min-height: 10.5rem;
   margin: 0;
   border-radius: 4px;
   font-size: 0.8rem;
