@@ -22,13 +22,13 @@ main {
   gap: 0.9rem;
   max-width: 92rem;
   margin-inline: auto;
-  padding: 1rem 1.5rem 3rem;
+  padding: 0.75rem 1.5rem 3rem;
   background: none;
 }
 
 main > header { margin: 0; display: flex; flex-wrap: wrap; align-items: baseline; gap: 0.1rem 1.25rem }
 main > header p { color: var(--muted-foreground) }
-h1 { color: var(--brass); font-size: 1.9rem; font-weight: 600; letter-spacing: 0 }
+h1 { margin: 0; color: var(--brass); font-size: 1.9rem; font-weight: 600; letter-spacing: 0 }
 
 .bench {
   display: grid;
@@ -37,7 +37,7 @@ h1 { color: var(--brass); font-size: 1.9rem; font-weight: 600; letter-spacing: 0
   gap: 1.5rem;
 }
 
-.drive, .works { display: grid; grid-template-columns: minmax(0, 1fr); gap: 0.75rem }
+.drive, .works { display: grid; grid-template-columns: minmax(0, 1fr); gap: 0.6rem }
 
 .notes, .notes section { display: grid; grid-template-columns: minmax(0, 1fr); align-content: start }
 .notes { gap: 2.75rem; margin-top: 1.5rem; padding-top: 2rem; border-top: 1px solid var(--edge) }
@@ -45,7 +45,7 @@ h1 { color: var(--brass); font-size: 1.9rem; font-weight: 600; letter-spacing: 0
 .notes h2 { margin: 0; color: var(--brass); font: 600 1.4rem var(--font-heading) }
 .notes p { margin: 0; max-width: 48rem; color: var(--muted-foreground); font-size: 0.95rem }
 
-/* The crank and the paper stay in sight beside a tall engine. */
+/* The crank, the commentary and the paper stay in sight beside a tall engine. */
 @media (min-width: 62.01rem) {
   .drive, .output { position: sticky; top: 1rem }
 }
@@ -57,6 +57,13 @@ h1 { color: var(--brass); font-size: 1.9rem; font-weight: 600; letter-spacing: 0
 @media (max-width: 62rem) {
   .bench { grid-template-columns: 14rem minmax(0, 1fr); gap: 1rem 1.5rem }
   .output { grid-column: 1 / -1 }
+}
+
+/* With the paper below, the commentary has room to run across, under the crank and the engine. */
+@media (44rem < width <= 62rem) {
+  .bench { grid-template-rows: auto 1fr }
+  .drive { display: contents }
+  .works { grid-area: 1 / 2 / 3 }
 }
 
 @media (max-width: 44rem) {

@@ -19,8 +19,8 @@ view Page() {
     </header>
     <Setup/>
     <div class="bench">
-      <section class="drive" aria-label="Drive"><Dial/><Controls/></section>
-      <section class="works" aria-label="Engine"><Machine/><Caption/></section>
+      <section class="drive" aria-label="Drive"><Dial/><Controls/><Caption/></section>
+      <section class="works" aria-label="Engine"><Machine/></section>
       <Paper/>
     </div>
     <div class="notes"><Gains/><Charts/><Working/><Guide/></div>

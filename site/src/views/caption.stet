@@ -1,4 +1,4 @@
-// The running commentary under the engine, and the count of its flags.
+// The running commentary on the engine, and the count of its flags.
 import ../rules/commentary { Comment, comment_on, tally_of }
 import ../workshop
 import ./dial { work_of }

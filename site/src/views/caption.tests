@@ -1,5 +1,6 @@
 import test_tabs { BrowserTab, css, wait }
 import ../helpers { enter_series, open_page, press, set_wheels, wheels }
+import ../rules/examples { Example }
 
 with test_tabs
 
@@ -76,4 +77,43 @@ test "a fast run gets one steady caption, until the paper ends" {
   expect said(tab).starts_with("Running")
   wait(13s)
   expect said(tab).starts_with("Finished") and counts(tab)[0] == counts(tab)[1]
+}
+
+fn expect_in_view(tab: BrowserTab) {
+  expect tab.bounding_box(css("h1")).y > 0.0  // Nothing has scrolled.
+  for part in [".forecast", ".dial", ".controls", ".caption"] {
+    box = tab.bounding_box(css(part))
+    expect box.y >= 0.0 and box.y + box.height <= 800.0
+    expect not box.overlaps(tab.bounding_box(css(".machine")))
+  }
+}
+
+test "at 1280 × 800, the commentary is in view with the crank and the forecast in every example" {
+  set_time_limit(240s)
+  tab = open_page()
+  tab.resize(1280, 800)
+  for example in Example.all {
+    tab.click(example.title)
+    expect_in_view(tab)
+    engine = tab.bounding_box(css(".machine"))
+    expect engine.y + engine.height <= 800.0
+
+    // The comments on adding and on carrying are the longest, and the last turn has the most flags.
+    press(tab, "Forward a click")
+    expect_in_view(tab)
+    press(tab, "Forward a click", times: 8)
+    expect_in_view(tab)
+    while tab.is_enabled(css(".output > button")) { tab.click(css(".output > button")) }
+    press(tab, "Back a turn")
+    press(tab, "Forward a click")
+    expect_in_view(tab)
+  }
+}
+
+test "it stays in view beside the tallest engine" {
+  tab = open_page()
+  tab.resize(1280, 800)
+  tab.click("Long carry")
+  tab.type("Wheels per column", "31")
+  expect_in_view(tab)
 }

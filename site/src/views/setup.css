@@ -24,6 +24,10 @@ input { min-width: 0; width: 100% }
 #remark { order: -1; color: var(--muted-foreground); line-height: 1.35; overflow-wrap: anywhere }
 strong { color: #ff9a85 }
 
+@media (max-width: 75rem) {
+  .remarks { grid-template-columns: minmax(0, 1fr) minmax(0, 2fr) }
+}
+
 @media (max-width: 62rem) {
   .fields { grid-template-columns: 2fr 1.4fr 1.4fr }
   .remarks { grid-template-columns: minmax(0, 1fr) }
