@@ -33,7 +33,8 @@ pub const switch_label = "Choose the wheels for me"
 // The wheels per column, the wheels after the point and the decimals printed, as they're labeled.
 // Each slider's thumb has to agree with its label.
 pub fn sliders(tab: BrowserTab) -> Text {
-  thumbs = ["Wheels per column", "Wheels after the point", "Decimals printed"].map(it => tab.value(it))
+  thumbs =
+    ["Wheels per column", "Wheels after the point", "Decimals printed"].map(it => tab.value(it))
   expect tab.texts(css(".slider b")) == thumbs
   thumbs.join(", ")
 }

@@ -23,6 +23,7 @@ tested claim @crank.wheels == @entries.wheels
 
 // The advice is about the table on the paper, and the switch keeps the engine to it.
 tested claim @survey.series == @settings.series and @survey.places == @settings.places
+
 tested claim if @is_choosing {
   @settings.wheels == @best.wheels and @settings.decimals == @best.decimals
 }
@@ -63,7 +64,10 @@ pub fn enter(changed: Entries) {
     go_to(0)
   }
 
-  if @is_choosing { @entries = Entries { ..changed, wheels: @best.wheels, decimals: @best.decimals } }
+  if @is_choosing {
+    @entries = Entries { ..changed, wheels: @best.wheels, decimals: @best.decimals }
+  }
+
   @crank = @crank.refitted(@entries.wheels)
 }
 
@@ -77,7 +81,9 @@ pub fn set_choosing(is_on: Bool) {
   @is_choosing = is_on
 
   // Decimals that were squeezed out are forgotten, so that it starts from those that are shown.
-  if is_on { enter(Entries { ..@entries, places: @entries.usable_places() }) }
+  if is_on {
+    enter(Entries { ..@entries, places: @entries.usable_places() })
+  }
 }
 
 pub fn load(example: Example) {
