@@ -31,6 +31,9 @@ pub spec fn total_at(totals: [Integer], order: Int) -> Int {
 
 // A turn's additions on the totals alone, which is far quicker than turning the wheels.
 pub fn totals_after_turn(totals: [Integer]) -> List<Integer> {
+  claim result.size == totals.size
+  claim every order, total in result { total.value() == after_turn(totals, order) }
+
   List.filled_by(totals.size, order => {
     if order + 1 == totals.size { return totals[order] }
     sum = totals[order].add(totals[order + 1])

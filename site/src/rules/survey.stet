@@ -3,10 +3,14 @@
 // The running totals depend only on the wheels after the point. So one trial for each number of
 // those tells how many rows drift, and how many wheels per column keep them all from overflowing.
 import big { Integer }
+import ./column { capacity, fits, only_one_fits }
 import ./cycle { WheelCount, most_wheels }
-import ./engine { totals_after_turn }
-import ./fraction { Fraction, power_of_ten }
+import ./engine { total_at, totals_after_turn }
+import ./fraction { Fraction, is_nearest, power_of_ten }
 import ./series { Series }
+import ./tabulation { Tabulation }
+
+part proofs/survey
 
 // `drifted` counts the rows that would drift with unlimited wheels before the point. `wheels` is
 // the fewest on which no row overflows, or none if a column can't have enough.
@@ -19,15 +23,52 @@ pub type Survey {
   pub readonly turns: Size,
   pub readonly trials: List<Trial>,
 }
+  claim @places < most_wheels and @trials.size == most_wheels - @places
+  claim every unprinted, trial in @trials {
+    trial.decimals == @places + unprinted and is_trial_of(trial, @series, @places, @turns)
+  }
+
+pub spec fn Trial.has_room_on(self, wheels: Int) -> Bool {
+  @wheels is some(fewest) and fewest <= wheels
+}
+
+pub spec fn Survey.is_about(self, table: Tabulation) -> Bool {
+  table.settings.series == @series
+    and table.settings.places == @places
+    and table.rows.size == @turns + 1
+}
+
+pub spec fn has_overflow(table: Tabulation) -> Bool {
+  any row in table.rows { row.mark == :overflowed }
+}
+
+pub spec fn drifted_rows(table: Tabulation) -> Int { table.rows.count(row => row.mark == :drifted) }
+
+// Whatever its wheels, a table that's really cranked out is marked as its trial says.
+pub proof fn Survey.foretells(self, table: Tabulation) {
+  require @is_about(table)
+
+  spec trial = @trials[table.settings.decimals - @places]
+  claim has_overflow(table) == not trial.has_room_on(table.settings.wheels)
+  claim if not has_overflow(table) { drifted_rows(table) == trial.drifted }
+
+  overflows_as_worked_out(table)
+  if not has_overflow(table) { drifts_as_worked_out(table, table.rows.size) }
+}
 
 pub fn Survey.new(series: Series, places: Size, turns: Size) -> Survey {
   require places < most_wheels
+  claim result.series == series and result.places == places and result.turns == turns
 
   differences = series.starting_differences()
-  correct = List.filled_by(turns + 1, n => series.value(n).rounded(places))
+  correct = List.filled_by(turns + 1, n => correct_value(series, n, places))
+  prove values_of(correct) == correct_values(series, places, turns)
   trials = List.filled_by(most_wheels - places, unprinted => {
     decimals = places + unprinted
-    totals = result_totals(differences.map(difference => difference.rounded(decimals)), turns)
+    start = differences.map(difference => difference.rounded(decimals))
+    proof starts_alike(start, series, decimals)
+    totals = result_totals(start, turns)
+    prove values_of(totals) == running_totals(series, decimals, turns)
     Trial {
       decimals,
       drifted: count_drifted(totals, correct, unprinted),
@@ -38,11 +79,30 @@ pub fn Survey.new(series: Series, places: Size, turns: Size) -> Survey {
   Survey { series, places, turns, trials }
 }
 
+fn correct_value(series: Series, n: Size, places: Size) -> Integer {
+  claim result.value() == nearest(series.value_top(n) * capacity(places), series.scale())
+
+  units = series.value(n).rounded(places)
+  proof is_the_nearest(units.value(), series.value_top(n) * capacity(places), series.scale())
+  units
+}
+
 // The result column's running total in each row, from what the columns start with.
 fn result_totals(start: [Integer], turns: Size) -> List<Integer> {
+  proved require start.size >= 1
+  claim result.size == turns + 1
+  claim every n, total in result { total.value() == total_after(values_of(start), 0, n) }
+
   var columns: List<Integer> = start
   var totals: List<Integer> = [columns[0]]
-  for _ in 0..turns {
+  for turn in 0..turns {
+    invariant columns.size == start.size and totals.size == turn + 1
+    invariant every order, total in columns {
+      total.value() == total_after(values_of(start), order, turn)
+    }
+
+    invariant every n, total in totals { total.value() == total_after(values_of(start), 0, n) }
+
     columns = totals_after_turn(columns)
     totals.push(columns[0])
   }
@@ -51,9 +111,14 @@ fn result_totals(start: [Integer], turns: Size) -> List<Integer> {
 }
 
 fn count_drifted(totals: [Integer], correct: [Integer], unprinted: Size) -> Size {
+  proved require correct.size == totals.size
+  claim result == misprints(values_of(totals), values_of(correct), unprinted, totals.size)
+
   last_place = power_of_ten(unprinted)
   var count: Size = 0
   for n, total in totals {
+    invariant count == misprints(values_of(totals), values_of(correct), unprinted, n)
+
     if Fraction(total, last_place).rounded(0).compare(correct[n]) != 0 { count += 1 }
   }
 
@@ -61,22 +126,59 @@ fn count_drifted(totals: [Integer], correct: [Integer], unprinted: Size) -> Size
 }
 
 fn fewest_wheels(totals: [Integer], decimals: Size) -> WheelCount? {
-  is_signed = totals.any(total => total.negative)
-  var wheels = decimals + 1, range = power_of_ten(decimals + 1)
-  for total in totals {
-    size = size_on_wheels(total, is_signed)
-    while size.compare(range) >= 0 {
-      if wheels >= most_wheels { return none }
-      wheels += 1
-      range = range.mul_int(10)
-    }
+  proved require decimals < most_wheels
+  claim if result is some(fewest) { fewest > decimals }
+  claim every wheels in decimals + 1..=most_wheels {
+    all_fit(values_of(totals), wheels) == (result is some(fewest) and fewest <= wheels)
   }
 
-  wheels
+  is_signed = totals.any(total => total.sign() < 0)
+  prove is_signed == any total in values_of(totals) { total < 0 }
+  var largest = Integer.from_int(0)
+  for n, total in totals {
+    invariant every wheels: Int {
+      (largest.value() < capacity(wheels))
+        == every earlier in values_of(totals)[..n] { fits(earlier, wheels, is_signed) }
+    }
+
+    size = size_on_wheels(total, is_signed)
+    if size.compare(largest) > 0 { largest = size }
+  }
+
+  prove every wheels: Int {
+    all_fit(values_of(totals), wheels) == (largest.value() < capacity(wheels))
+  }
+
+  wheels_to_hold(largest, decimals + 1)
+}
+
+fn wheels_to_hold(size: Integer, least: WheelCount) -> WheelCount? {
+  claim if result is some(fewest) { fewest >= least }
+  claim every wheels in least..=most_wheels {
+    (size.value() < capacity(wheels)) == (result is some(fewest) and fewest <= wheels)
+  }
+
+  var range = power_of_ten(least)
+  for wheels in least..=most_wheels {
+    invariant range.value() == capacity(wheels)
+    invariant every fewer in least..wheels { size.value() >= capacity(fewer) }
+
+    if size.compare(range) < 0 {
+      prove every more in wheels..=most_wheels { size.value() < capacity(more) } by {
+        capacity_grows(wheels, more)
+      }
+
+      return wheels
+    }
+
+    range = range.mul_int(10)
+  }
+
+  none
 }
 
 // A total fits just when this is below the wheels' range. A signed column has half of it each way.
 fn size_on_wheels(total: Integer, is_signed: Bool) -> Integer {
   if not is_signed { return total }
-  if total.negative { total.mul_int(-2).sub_int(1) } else { total.mul_int(2) }
+  if total.sign() < 0 { total.mul_int(-2).sub_int(1) } else { total.mul_int(2) }
 }
