@@ -4,6 +4,25 @@ import ./printout { Line }
 
 // `lines` are all those of the paper that `wheels` will print, so the two can't disagree.
 pub fn forecast_of(lines: [Line], wheels: Int, best: Choice) -> Text {
+  spec spoiled = lines.count(line => line.mark != :sound)
+  spec all_right = "These wheels will print all {lines.size} rows right."
+  claim if spoiled == 0 {
+    result == if best.wheels < wheels { "{all_right} So would {name_of(best)}." } else { all_right }
+  }
+
+  // It counts every marked line, and gives the first one's x.
+  claim if lines.find_where(line => line.mark != :sound) is some(n) {
+    result.starts_with("{spoiled} of {lines.size} rows will be marked, first at x = {lines[n].x}. ")
+  }
+
+  claim if spoiled > 0 and best.is_right {
+    result.ends_with(" All would be right on {name_of(best)}.")
+  }
+
+  claim if spoiled > 0 and not best.is_right {
+    result.ends_with(" No choice of wheels prints them all right.")
+  }
+
   marked = lines.filter(line => line.mark != :sound)
   first = marked.first() else {
     right = "These wheels will print all {lines.size} rows right."
