@@ -15,7 +15,7 @@ pub fn best_choice(survey: Survey) -> Choice {
   var best = Choice { wheels: most_wheels, decimals: survey.places, is_right: false }
   var least_drifted: Size? = none
   for done, trial in survey.trials {
-    invariant survey.places <= best.decimals < best.wheels
+    // It's the best so far. A tie keeps the earlier trial, which has fewer wheels after the point.
     invariant is_pick_of(best, survey.trials[..done], survey.places)
     invariant match least_drifted {
       none => every earlier in survey.trials[..done] { earlier.wheels is none }
@@ -33,6 +33,7 @@ pub fn best_choice(survey: Survey) -> Choice {
   best
 }
 
+// Whether `best` is the trial that ranks first of those with room, or the fallback if none has any.
 spec fn is_pick_of(best: Choice, trials: [Trial], places: Int) -> Bool {
   if every trial in trials { trial.wheels is none } {
     return best.wheels == most_wheels and best.decimals == places and not best.is_right

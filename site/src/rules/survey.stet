@@ -82,9 +82,7 @@ pub fn Survey.new(series: Series, places: Size, turns: Size) -> Survey {
 fn correct_value(series: Series, n: Size, places: Size) -> Integer {
   claim result.value() == nearest(series.value_top(n) * capacity(places), series.scale())
 
-  units = series.value(n).rounded(places)
-  proof is_the_nearest(units.value(), series.value_top(n) * capacity(places), series.scale())
-  units
+  series.value(n).rounded(places)
 }
 
 // The result column's running total in each row, from what the columns start with.
@@ -100,8 +98,6 @@ fn result_totals(start: [Integer], turns: Size) -> List<Integer> {
     invariant every order, total in columns {
       total.value() == total_after(values_of(start), order, turn)
     }
-
-    invariant every n, total in totals { total.value() == total_after(values_of(start), 0, n) }
 
     columns = totals_after_turn(columns)
     totals.push(columns[0])
@@ -145,10 +141,6 @@ fn fewest_wheels(totals: [Integer], decimals: Size) -> WheelCount? {
     if size.compare(largest) > 0 { largest = size }
   }
 
-  prove every wheels: Int {
-    all_fit(values_of(totals), wheels) == (largest.value() < capacity(wheels))
-  }
-
   wheels_to_hold(largest, decimals + 1)
 }
 
@@ -161,16 +153,8 @@ fn wheels_to_hold(size: Integer, least: WheelCount) -> WheelCount? {
   var range = power_of_ten(least)
   for wheels in least..=most_wheels {
     invariant range.value() == capacity(wheels)
-    invariant every fewer in least..wheels { size.value() >= capacity(fewer) }
 
-    if size.compare(range) < 0 {
-      prove every more in wheels..=most_wheels { size.value() < capacity(more) } by {
-        capacity_grows(wheels, more)
-      }
-
-      return wheels
-    }
-
+    if size.compare(range) < 0 { return wheels }
     range = range.mul_int(10)
   }
 

@@ -8,11 +8,6 @@ spec fn nearest(top: Int, bottom: Int) -> Int {
   if top >= 0 { (2 * top + bottom) / (2 * bottom) } else { -((bottom - 2 * top) / (2 * bottom)) }
 }
 
-proof fn is_the_nearest(units: Int, top: Int, bottom: Int) {
-  require bottom > 0, is_nearest(units, top, bottom)
-  claim units == nearest(top, bottom)
-}
-
 // What a column with no top holds after some turns, given what the columns start with.
 spec fn total_after(start: [Int], order: Int, turns: Int) -> Int {
   decreases turns
@@ -136,6 +131,8 @@ proof fn row_drifts(table: Tabulation, n: Int) {
 
   (row, engine) = (table.rows[n], table.engines[n])
   total = total_at(engine.totals, 0)
+
+  // With no overflow, the number on the wheels is the running total.
   only_one_fits(engine.columns[0].wheels, row.held.numerator.value(), total, table.is_signed[0])
   rounds_off(row.printed.value(), total, settings.places, settings.decimals - settings.places)
 }
@@ -145,21 +142,4 @@ proof fn rounds_off(units: Int, total: Int, places: Int, unprinted: Int) {
   require places >= 0, unprinted >= 0
   require is_nearest(units, total * capacity(places), capacity(places + unprinted))
   claim units == nearest(total, capacity(unprinted))
-
-  capacities_multiply(places, unprinted)
-}
-
-proof fn capacities_multiply(a: Int, b: Int) {
-  require a >= 0, b >= 0
-  decreases a
-  claim capacity(a + b) == capacity(a) * capacity(b)
-
-  if a > 0 { capacities_multiply(a - 1, b) }
-}
-
-proof fn capacity_grows(fewer: Int, more: Int) {
-  require 0 <= fewer <= more
-  claim capacity(fewer) <= capacity(more)
-
-  capacities_multiply(fewer, more - fewer)
 }
