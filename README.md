@@ -19,7 +19,7 @@ too wide for the window, Tab to it, and the arrows scroll it instead.
 
 The paper puts each printed value beside the exact one. Below it are charts of the values and their
 errors, and the working from which the starting differences come. In a window of 1280 × 800, the crank,
-the commentary and the forecast are all in view in every example.
+the commentary under it and the forecast are all in view in every example.
 
 ### Choosing the wheels
 
@@ -37,7 +37,9 @@ every choice overflows, the best is 31 wheels, with only the printed decimals af
   squeezed out. Moving a wheel slider or picking an example turns it off, and turning it off moves no
   slider. Its changes keep the row.
 - **"What each wheel buys"** has a bar for each number of wheels after the point, from the decimals
-  printed to 30. It counts the rows that would drift, given unlimited wheels before the point.
+  printed to 30. It counts the rows that would drift, given unlimited wheels before the point. Each
+  count is written above its bar, and the bars go on in further rows on a narrow screen. Tab stops at
+  the present setting, and the left and right arrows move along the bars instead of cranking.
 
 While a field can't be read, all three follow the table that the engine kept. On Full size, a new step
 shows within a fifth of a second.
@@ -51,7 +53,7 @@ Where the brief is silent, the page does this:
 - In a formula, `×`, `·` and factors side by side all multiply, from left to right with division, so
   `1/2x` is half of x. `2·5` is refused, since it could mean 2.5 or 10. A power can be written as
   `2^10`, `2^(10)`, `2**10` or `2¹⁰`. The polynomial may begin with one `y =` or `f(x) =`, but the first
-  x and the step may not.
+  x and the step may not. A power's brackets are one pair, with only a whole number inside.
 - Starting differences are rounded to the wheels after the point, and the printer rounds the result to
   the decimals printed. Ties go away from zero. So a row whose exact value is a tie can drift however
   many wheels there are, and the verdict says so.
@@ -114,6 +116,21 @@ say what a call returns, but not that it always returns.
    rounded, with "…" just when more follow, and with the right point or exponent. See `brief` and
    `engraved` in figures.stet. Writing the exponent in raised digits, leaving out the spaces around
    `×`, keeping a short number whole, and finding the ends of the curve are only tested.
+5. **If any choice prints all 101 rows right, the best does, and no choice with fewer wheels per column
+   does.** The page doesn't crank every choice. It adds up the running totals once for each number of
+   wheels after the point, and that's proved to tell whether the real engine overflows on any wheels,
+   and if it doesn't, how many rows drift. Those counts are the chart's. See `Survey.foretells` in
+   survey.stet.
+
+   So the table that's cranked out on the best wheels is proved to rank first among all the choices
+   with no overflow, and to be 31 wheels with only the printed decimals if there are none. See
+   `none_is_better` in choice.stet. Drawing the bars, and setting the sliders to the best, are only
+   tested.
+6. **The forecast always agrees with the paper that's then printed.** It's made from the paper's own
+   lines. It's proved to call them all right just when none is marked, and otherwise to give the number
+   that are marked and the first one's x. For a spoiled table, it offers the best just when that marks
+   no row. See forecast.stet. The words for the wheels that it offers, and that the page gives it the
+   present table and that table's best, are only tested.
 
 When the verdict reports an overflow of a signed result, it's proved to end with the x of the first row
 whose running total is negative. That this x has the paper's form, and that no other verdict has the
@@ -133,23 +150,26 @@ The rest is only tested:
   101 rows of two tables, and each digit and flag at every click of one turn. They compare them with
   answers that were worked out separately, or with the proved ones. They also check that short and
   long lines fit across the paper in each layout.
-- **That the table and the crank follow the fields,** which two claims in workshop.stet check after
-  every event of a page test.
+- **That the table, the crank and the advice follow the fields,** and that the switch keeps the wheels at
+  the best, which four claims in workshop.stet check after every event of a page test.
 - The polynomial in the paper's heading, the verdict's other words, where the underlining of wrong
   figures begins, that each column has its own number under it and clear of its neighbors, the dotted
   line for the point, the worksheet's figures, the charts, the commentary and the crank's movement. The
   tests check which sound is chosen, but not how it sounds.
 
+The speed has no test. By hand, in Chromium with no GPU, a new step on Full size took 60 to 110 ms to
+show, with the switch on or off. With 40-digit fractions in all three fields, it took up to 370 ms.
+
 ## The code
 
 | In site/src | |
 |-|-|
-| rules/ | Plain functions, with no state. Read column, engine, series, row, tabulation and printout, in that order |
+| rules/ | Plain functions, with no state. Read column, engine, series, row, tabulation, printout, survey, choice and forecast, in that order |
 | rules/proofs/ | The lemmas that those need |
-| workshop.stet | The state, which is the entries and the crank's position. All else is derived |
+| workshop.stet | The state, which is the entries, the switch and the crank's position. All else is derived |
 | views/ | The drawings and the controls, each with its styles |
 | keys.stet, sound.stet | The shortcuts and the noises |
 
-The page uses Stet's look, data tables, icons, tooltips and shortcuts. It leaves out extra/zoomable,
-which might have framed a large engine, since that takes the arrow keys and the dragging that a
-visitor needs for the crank and for scrolling. A large engine grows taller or scrolls instead.
+The page uses Stet's look, data tables, icons, tooltips, list keys and shortcuts. It leaves out
+extra/zoomable, which might have framed a large engine, since that takes the arrow keys and the dragging
+that a visitor needs for the crank and for scrolling. A large engine grows taller or scrolls instead.
