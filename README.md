@@ -44,6 +44,22 @@ every choice overflows, the best is 31 wheels, with only the printed decimals af
 While a field can't be read, all three follow the table that the engine kept. On Full size, a new step
 shows within a fifth of a second.
 
+### Copying the table
+
+"Copy the table", under the paper, puts it on the clipboard as plain text. The first line is the paper's
+heading, as shown. Each row that's been printed so far then has a line with its x, a tab and its printed
+value. Both are written as on the paper, in full, but with a hyphen for a minus sign. Every line ends
+with a newline. While a field can't be read, the copy is of the table that the engine kept.
+
+**A row that has overflowed or drifted keeps its mark,** after a second tab: `overflow`, `drift ↑` or
+`drift ↓`. The ticket asked for only the x and the value, but the brief says that such a result is always
+marked, and a handout would otherwise pass it off as right. No other row has a third field.
+
+Beside the button, the page then says "Copied 4 rows.", "Copied 1 row." or "This browser wouldn't copy
+it." The message goes when the paper's heading or any of its rows next changes, so it outlasts a click
+of the crank, or a change of wheels, that leaves the paper as it was. If the paper changes before the
+browser answers, there's no message. Copying moves neither the crank nor a slider, and the motor runs on.
+
 ### Other rules
 
 Where the brief is silent, the page does this:
