@@ -1,4 +1,5 @@
 import widgets/tooltips { Tooltips }
+import ./copier { BrowserCopier, Copier }
 import ./keys
 import ./views/caption { Caption }
 import ./views/charts { Charts }
@@ -10,6 +11,8 @@ import ./views/machine { Machine }
 import ./views/paper { Paper }
 import ./views/setup { Setup }
 import ./views/working { Working }
+
+with Copier = BrowserCopier {}
 
 view Page() {
   <main class="dark" on.keydown={keys.hear(event)}>

@@ -37,4 +37,8 @@ mark { padding: 0; background: none; color: #a3150a; text-decoration: underline 
 .note { font-size: 0.8rem }
 .note.drifted, .note.overflowed { color: #8a1208; font-weight: 700 }
 
+/* Two lines of the message are no taller than the button, so nothing moves when it comes. */
+.copier { display: grid; grid-template-columns: auto minmax(0, 1fr); align-items: center; gap: 0.6rem }
+.copier p { line-height: 1.1 }
+
 .verdict { color: var(--muted-foreground); overflow-wrap: anywhere }

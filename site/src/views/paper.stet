@@ -1,8 +1,10 @@
 // The printed table, beside the exact values.
 import icons { Icon }
 import extra/data_table
+import ../copier { Copier }
 import ../rules/examples { turns_in_table }
 import ../rules/printout { Line, verdict_on }
+import ../rules/transcript { transcript_of }
 import ../workshop
 
 // A line with more figures than this is set in smaller type, so that it wraps less often.
@@ -11,6 +13,9 @@ const longest_line = 22
 // A longer number wraps when there's no room for it. paper.css keeps it at least this wide.
 const longest_unbroken = 6
 
+const heading_start = "A table of "
+
+live polynomial = workshop.settings.series.polynomial.written()
 live lines: List<Line> = workshop.all_lines[..=workshop.turn]
 live first_marked = workshop.all_lines.find_where(line => line.mark != :sound)
 
@@ -25,7 +30,7 @@ pub view Paper() {
 
   <section class="output" aria-label="Printout">
     <div class="paper light">
-      <h2>"A table of " <i>{workshop.settings.series.polynomial.written()}</i></h2>
+      <h2>{heading_start} <i>{@polynomial}</i></h2>
       <data_table.Table
         table={@table}
         label="The printed table"
@@ -36,6 +41,7 @@ pub view Paper() {
         view cell(line, field) { <Cell line={line} field={field}/> }
       </data_table.Table>
     </div>
+    <CopyButton/>
     <Skip/>
     <p class="verdict">{verdict_on(@lines, workshop.tabulation)}</p>
   </section>
@@ -58,6 +64,35 @@ view Cell(line: Line, field: Str) {
 }
 
 fn is_long(number: Str) -> Bool { number.char_count() > longest_unbroken }
+
+view CopyButton() {
+  var message = ""
+
+  action copy_table() {
+    restart if running
+
+    rows = @lines.size
+    answer = await Copier.write(transcript_of(heading_start + @polynomial, @lines))
+    @message = if answer is :copied {
+      "Copied {rows.with_noun("row")}."
+    } else {
+      "This browser wouldn't copy it."
+    }
+  }
+
+  // A message is about one state of the paper, and so is an answer that's still to come.
+  task clear_message {
+    restart on @polynomial, @lines
+
+    copy_table.stop()
+    @message = ""
+  }
+
+  <div class="copier">
+    <button on.click={copy_table()}><Icon name={icons.clipboard_copy}/>"Copy the table"</button>
+    <p role="status">{@message}</p>
+  </div>
+}
 
 view Skip() {
   marked_ahead = if @first_marked is some(turn) and turn > workshop.turn {
