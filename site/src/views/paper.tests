@@ -1,5 +1,5 @@
 import tasks
-import test_tabs { BrowserTab, css, wait }
+import test_tabs { BrowserTab, css, open_blank_tab, wait }
 import ../copier { Copier }
 import ../helpers { enter_series, open_page, paste_over, press, set_wheels, sliders }
 
@@ -299,4 +299,44 @@ test "a late answer isn't shown beside another paper"
   tab.click("Copy the table")
   wait(2s)
   expect message(tab) == "Copied 101 rows."
+}
+
+test "Tab reaches the button, and Enter or Space copies without cranking" {
+  key = each("enter", "space")
+  tab = open_page()
+  tab.press_in("Skip to the last row", "shift+tab")
+  tab.press(key)
+  wait(5s)
+  expect tab.copied() == "A table of x³\n1\t1\n" and message(tab) == "Copied 1 row."
+  expect tab.attribute(css(".dial"), "aria-valuetext") == "Turn 0, click 0"
+  tab.press("shift+right")
+  wait(10s)
+  expect message(tab) == "" and tab.is_focused("Copy the table")
+}
+
+test "a tap copies on a phone, though the paper wraps its numbers there" {
+  tab = open_blank_tab()
+  tab.add_touch_screen()
+  tab.resize(320, 740)
+  tab.visit("/")
+  tab.tap("Full size")
+  tab.tap("Copy the table")
+  expect tab.copied() == "A table of x⁷\n20000\t128{"0".repeat(28)}\n"
+  expect message(tab) == "Copied 1 row." and not tab.overflows_horizontally(css("html"))
+}
+
+test "the longest message fits beside the button in each layout, and moves nothing"
+    with Copier = SlowCopier { is_allowed: false } {
+  set_time_limit(120s)
+  tab = open_page()
+  tab.resize(each(320, 705, 993, 1201), 768)
+  height = tab.bounding_box(css(".output")).height
+  tab.click("Copy the table")
+  wait(2s)
+  (paper, button) = (tab.bounding_box(css(".paper")), tab.bounding_box("Copy the table"))
+  words = tab.bounding_box(css(".copier p", text: "This browser wouldn't copy it."))
+  expect button.y >= paper.y + paper.height and words.x >= button.x + button.width
+  expect tab.bounding_box(css(".output")).height == height
+  expect not tab.overflows_horizontally(css(".copier"))
+  expect not tab.overflows_horizontally(css("html"))
 }
