@@ -30,7 +30,7 @@ pub data Line {
 pub Line is fields.Fields
 
 // Whether the figures and the words on a line are those of a row.
-spec fn is_line_for(line: Line, row: Row) -> Bool {
+pub spec fn is_line_for(line: Line, row: Row) -> Bool {
   line.mark == row.mark
     and line.right + line.wrong == numeral(row.printed.value(), row.places)
     and line.correct == numeral(row.correct.value(), row.places)
@@ -66,7 +66,7 @@ spec fn is_honest(line: Line, series: Series, n: Int, places: Size) -> Bool {
 }
 
 // Whether the text is a row's x in full, as a decimal or a ratio.
-spec fn is_x(text: [u8], series: Series, n: Int) -> Bool {
+pub spec fn is_x(text: [u8], series: Series, n: Int) -> Bool {
   any x: Fraction {
     x.numerator.value() == series.x_top(n)
       and x.denominator.value() == series.x_bottom()
