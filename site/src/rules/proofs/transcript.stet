@@ -8,17 +8,11 @@ proof fn numeral_is_plain(units: Int, places: Int) {
   claim is_one_cell(numeral(units, places))
   claim plain(numeral(units, places))
     == if units < 0 { "-".bytes + numeral(-units, places) } else { numeral(units, places) }
-
-  int_reads_back(max(units, -units), places + 1)
 }
 
 proof fn x_is_one_cell(text: [u8], series: Series, n: Int) {
   require is_x(text, series, n)
   claim is_one_cell(text)
-
-  prove every units: Int, places: Size { is_one_cell(numeral(units, places)) } by {
-    numeral_is_plain(units, places)
-  }
 }
 
 proof fn entry_reads_back(line: Line, row: Row, series: Series, n: Int) {
@@ -29,8 +23,6 @@ proof fn entry_reads_back(line: Line, row: Row, series: Series, n: Int) {
   numeral_is_plain(row.printed.value(), row.places)
   (x, printed) = (plain(line.x), plain(line.right + line.wrong))
   prove is_one_cell(x) and is_one_cell(printed) and is_one_cell(line.note)
-  parts_join(x, '\t', printed)
-  parts_join(x + "\t" + printed, '\t', line.note)
 }
 
 proof fn splits_into_entries(heading: [u8], lines: [Line]) {
@@ -43,13 +35,10 @@ proof fn splits_into_entries(heading: [u8], lines: [Line]) {
   claim found.size == lines.size + 2 and found[0] == heading and found[lines.size + 1].size == 0
   claim every n, line in lines { found[n + 1] == entry(line) }
 
-  if lines.size == 0 {
-    parts_join(heading, '\n', [])
-  } else {
+  if lines.size > 0 {
     // What follows the heading is like a shorter copy, headed by the first entry.
     rest = transcript(entry(lines[0]), lines[1..])
     prove transcript(heading, lines) == heading + "\n" + rest
     splits_into_entries(entry(lines[0]), lines[1..])
-    parts_join(heading, '\n', rest)
   }
 }
