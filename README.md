@@ -147,6 +147,13 @@ say what a call returns, but not that it always returns.
    that are marked and the first one's x. For a spoiled table, it offers the best just when that marks
    no row. See forecast.stet. The words for the wheels that it offers, and that the page gives it the
    present table and that table's best, are only tested.
+7. **The copy has every row that's on the paper, once and in order, and no other. Each number in it is
+   the one that the engine printed, or its x, to the last figure.** Cut at its newlines and tabs, as a
+   spreadsheet would cut it, the text is proved to give the heading and then just the lines that it was
+   made from. Each has the paper's x and the row's printed number, with a hyphen for a minus, and then a
+   warning just if the row has overflowed or drifted. See `copy_reads_back` in transcript.stet. That the
+   page makes it from the paper's one-line heading and the rows printed so far, that it reaches the
+   clipboard, and the message beside the button, are only tested.
 
 When the verdict reports an overflow of a signed result, it's proved to end with the x of the first row
 whose running total is negative. That this x has the paper's form, and that no other verdict has the
@@ -180,12 +187,14 @@ show, with the switch on or off. With 40-digit fractions in all three fields, it
 
 | In site/src | |
 |-|-|
-| rules/ | Plain functions, with no state. Read column, engine, series, row, tabulation, printout, survey, choice and forecast, in that order |
+| rules/ | Plain functions, with no state. Read column, engine, series, row, tabulation, printout, survey, choice, forecast and transcript, in that order |
 | rules/proofs/ | The lemmas that those need |
 | workshop.stet | The state, which is the entries, the switch and the crank's position. All else is derived |
 | views/ | The drawings and the controls, each with its styles |
 | keys.stet, sound.stet | The shortcuts and the noises |
+| copier.stet | The clipboard, behind a port so that a test can refuse it |
 
 The page uses Stet's look, data tables, icons, tooltips, list keys and shortcuts. It leaves out
 extra/zoomable, which might have framed a large engine, since that takes the arrow keys and the dragging
-that a visitor needs for the crank and for scrolling. A large engine grows taller or scrolls instead.
+that a visitor needs for the crank and for scrolling. A large engine grows taller or scrolls instead. It
+also leaves out toasts, since the copy's message belongs beside its button until the paper changes.
