@@ -1,0 +1,39 @@
+# Reviews
+
+## 9 January 2027, at 6bd7967
+
+**No bug found.** All of this was tried on the built page, in Chromium.
+
+- 541 random tables, up to x⁷, with negative, fractional, tiny and 21-figure entries, on wheels set by
+  hand or by the switch. Each was compared with a separate exact model: all 101 rows of the paper, the
+  real clipboard, the counts in the forecast and the verdict, the bars, the best wheels, and the last
+  row's wheels and warning.
+- Every digit and flag, and the count of flags, at each click of two turns, forward and then back.
+- Some 40 odd formulas, 199 nested brackets, a step of 0, one wheel, and 39-figure fractions in all three
+  fields, with the long ones at 1280 and 320 px wide.
+- Dragging the crank past its start and outside the dial, dragging a slider away and back by mouse and
+  by touch, keys after their button is disabled, and changing the wheels under a full paper.
+- Copying twice, with the motor running, with permission refused, and with no `navigator.clipboard`.
+
+Not tried: another browser, a screen reader, the sound, and pasting into a spreadsheet.
+
+### For the owner to decide
+
+Each of these follows README.md, but could mislead a visitor.
+
+1. **A spoiled row is copied with a third field,** `overflow`, `drift ↑` or `drift ↓`. The ticket asks
+   for only the x and the value, but SPEC.md says that such a result is always marked. Which is wanted?
+2. **A difference column can show the wrong number, even the wrong sign, with no mark on the engine.**
+   For `400 - 800x` from 0 in steps of 1, on 3 wheels, Δ¹ is −800 and its plate says `200`. Only the
+   worksheet's "top cut off" tells of it.
+3. **A formula that's read otherwise than it was meant gives a table with no warning.** `x^1/2` is read
+   as x/2, `2 ·5` as 10, and the recurring decimal in `0.1(6)x` as 0.6. The heading and the remark
+   do show how it was read.
+4. **The verdict advises more wheels when there are none to add.** For `x/3` from 0 in steps of 0.01, on
+   31 wheels with 30 after the point and 30 printed, it ends "More wheels after the point hold that
+   off." The forecast rightly says that no choice prints them all right.
+5. **The verdict can say "goes below zero" where the polynomial doesn't.** For `x^2 - 5x + 6` from 0 in
+   steps of 1/3, on 2 wheels with 1 after the point, it names x = 2, where the exact value is 0. It's
+   the drifted total that's negative, and the sentence doesn't say so.
+6. **A tiny value has no figures in the Exact column.** For `x/100000` at x = 1, with no decimals
+   printed, it's `0.000…`, since that column stops three places after the printed ones.
