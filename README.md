@@ -99,65 +99,64 @@ The proofs are in site/src/rules, and hold for any degree and any length of tabl
 polynomial's coefficients to the text of each line on the paper. They rely on Stet's big integers, and
 say what a call returns, but not that it always returns.
 
+**All the rules share one gap.** It's only tested that the page reads what's typed correctly, gives the
+proved code the present table, and shows the answer.
+
 1. **With whole-number settings and enough wheels, every printed value equals the polynomial exactly.**
-   This is proved whenever the starting differences are whole, and "enough" means only that the result
-   column has room for that row's value. It has half the room if any row of the table is negative.
-   Whole coefficients with a whole first x and step are proved to give such differences, and so is
-   `x(x + 1)/2` from 0 in steps of 1. More widely, a table never drifts unless a starting difference had
-   to be rounded. See `tabulate` in tabulation.stet, and series.stet.
+   "Enough" means that the result column has room for that row's value. It has half the room if any row
+   of the table is negative. The rule is proved whenever the starting differences are whole. Whole
+   coefficients with a whole first x and step are proved to give such differences, and so is
+   `x(x + 1)/2` from 0 in steps of 1. See `tabulate` in tabulation.stet, and series.stet.
 
-   For all settings, it's proved that the table comes from addition alone: the first engine holds the
-   rounded starting differences, each later one is one turn on from the one before, and each row is
-   read from the result wheels. See `Tabulation`.
+   For all settings, it's proved that a table drifts only if a starting difference had to be rounded,
+   and that it comes from addition alone. The engine starts with the rounded differences, and each row
+   is read from the result wheels, one turn after the last. See `Tabulation`.
 2. **Each raised carry flag is cleared by exactly one carry.** Every digit and flag is proved to be
-   where it should be at every click. From one click to the next, a flag goes up just as its wheel
-   passes 9, which never happens while it's up. It comes down just as the arm reaches it, and then only
-   the wheel above turns, by one. The flags raised always equal those carried plus those still up, and
-   none is up when an addition ends. See `Column.follows` in column.stet, and engine.stet.
+   where it should be at every click. A flag goes up just as its wheel passes 9, which never happens
+   while it's up. It comes down just as the arm reaches it, and then only the wheel above turns, by one.
+   The flags raised always equal those carried plus those still up, and none is up when an addition
+   ends. See `Column.follows` in column.stet, and engine.stet.
 3. **A result that has overflowed or drifted in its printed digits is always marked.** The page checks
-   every row against exact arithmetic, and that check is proved for all settings: an unmarked row is
+   every row against exact arithmetic, and that check is proved for all settings. An unmarked row is
    the exact value correctly rounded, and a row that's marked as drifted isn't. A row is marked as
-   overflowed just when its running total doesn't fit, which is what the same additions would give on
-   columns with no top. See row.stet and tabulation.stet.
+   overflowed just when its *running total* doesn't fit the wheels. That total is what the same additions
+   would give on columns with no top. See row.stet and tabulation.stet.
 
-   The same is proved of the paper's text. The printed figures, with their sign and point, read back as
-   the row's number. "exact" means that they equal the polynomial, "rounded" that they're its correct
-   rounding, and a drift's arrow points the right way. The x and Exact columns are true as far as they
-   go, and the verdict counts every marked row. See `lines_of` in printout.stet, and figures.stet.
+   The paper's text is proved too. The printed figures, sign and point are the row's number. "exact"
+   means that they equal the polynomial, "rounded" that they're its correct rounding, and a drift's arrow
+   points the right way. The x is given in full. The Exact column is the true value, cut with "…" if it
+   runs more than three places past the printed ones. See `lines_of` in printout.stet.
 
-   The mark that's chosen for the engine's own warning is proved to be that of the number on the result
-   wheels. While those are being added to, it stays that of the last row. See `row_on_wheels`.
-4. **A shortened number never misleads.** The text for a column's number or a chart's label is proved to
-   be that number in full, or else its sign and at least three significant figures, cut and not
-   rounded, with "…" just when more follow, and with the right point or exponent. See `brief` and
-   `engraved` in figures.stet. Writing the exponent in raised digits, leaving out the spaces around
-   `×`, keeping a short number whole, and finding the ends of the curve are only tested.
-5. **If any choice prints all 101 rows right, the best does, and no choice with fewer wheels per column
-   does.** The page doesn't crank every choice. It adds up the running totals once for each number of
-   wheels after the point, and that's proved to tell whether the real engine overflows on any wheels,
-   and if it doesn't, how many rows drift. Those counts are the chart's. See `Survey.foretells` in
-   survey.stet.
+   The verdict is proved to count every marked row that's been printed. If the first of them is an
+   overflow, and the range is halved, it ends with the x at which the running total first goes below
+   zero. See `verdict_on`.
 
-   So the table that's cranked out on the best wheels is proved to rank first among all the choices
-   with no overflow, and to be 31 wheels with only the printed decimals if there are none. See
-   `none_is_better` in choice.stet. Drawing the bars, and setting the sliders to the best, are only
-   tested.
+   The engine's own warning is proved to be the mark of the number on the result wheels. While those are
+   being added to, it stays that of the last row. See `row_on_wheels`.
+4. **A number that's shortened under a column, or on the chart of the curve, keeps its sign, its size
+   and at least three significant figures.** It's proved that the figures are cut and not rounded, with
+   "…" just when more follow, and that the point or exponent is right. Under a column, the number is the
+   one on the wheels, which isn't the true difference if that has lost its top digits. See `brief` and
+   `engraved` in figures.stet. Writing the exponent in raised digits, leaving out the spaces around `×`,
+   keeping a short number whole, and finding the ends of the curve are only tested.
+5. **If any choice of wheels prints all 101 rows right, the best does, and no choice with fewer wheels
+   per column does.** More widely, the best is proved to be just as "Choosing the wheels" defines it,
+   going by the tables that the engine would really print. See `none_is_better` in choice.stet.
+
+   The page doesn't crank every choice. It adds up the running totals once for each number of wheels
+   after the point. That's proved to tell whether the engine would overflow, and if not, how many rows
+   would drift. Those are the counts in "What each wheel buys". See `Survey.foretells` in survey.stet.
 6. **The forecast always agrees with the paper that's then printed.** It's made from the paper's own
    lines. It's proved to call them all right just when none is marked, and otherwise to give the number
    that are marked and the first one's x. For a spoiled table, it offers the best just when that marks
-   no row. See forecast.stet. The words for the wheels that it offers, and that the page gives it the
-   present table and that table's best, are only tested.
+   no row. See forecast.stet. The words for the wheels that it offers are only tested.
 7. **The copy has every row that's on the paper, once and in order, and no other. Each number in it is
-   the one that the engine printed, or its x, to the last figure.** Cut at its newlines and tabs, as a
-   spreadsheet would cut it, the text is proved to give the heading and then just the lines that it was
-   made from. Each has the paper's x and the row's printed number, with a hyphen for a minus, and then a
-   warning just if the row has overflowed or drifted. See `copy_reads_back` in transcript.stet. That the
-   page makes it from the paper's one-line heading and the rows printed so far, that it reaches the
-   clipboard, and the message beside the button, are only tested.
-
-When the verdict reports an overflow of a signed result, it's proved to end with the x of the first row
-whose running total is negative. That this x has the paper's form, and that no other verdict has the
-sentence, is only tested. See `verdict_on` in printout.stet.
+   the one that the engine printed, or its x, to the last figure.** It's proved that the text, cut at its
+   newlines and tabs, gives the heading and then just the rows that it was made from. Each has the
+   paper's x and printed number, with a hyphen for a minus, and then a warning just if the row has
+   overflowed or drifted. See `copy_reads_back` in transcript.stet. That those are the rows printed so
+   far, and that the text reaches the clipboard, are only tested. What a spreadsheet then makes of a
+   ratio or a very long number is neither proved nor tested.
 
 It's also proved that adding, negating and multiplying polynomials, and dividing one by a number, give
 the right value at every x (polynomial.stet), and that the worksheet calls a setting "exact" just when
@@ -175,10 +174,12 @@ The rest is only tested:
   long lines fit across the paper in each layout.
 - **That the table, the crank and the advice follow the fields,** and that the switch keeps the wheels at
   the best, which four claims in workshop.stet check after every event of a page test.
-- The polynomial in the paper's heading, the verdict's other words, where the underlining of wrong
-  figures begins, that each column has its own number under it and clear of its neighbors, the dotted
-  line for the point, the worksheet's figures, the charts, the commentary and the crank's movement. The
-  tests check which sound is chosen, but not how it sounds.
+- **The other words:** the polynomial in the paper's heading, the commentary, the copy's message, the
+  worksheet's figures and the rest of the verdict. That includes writing its "below zero" x as the paper
+  does, and leaving that sentence out of other verdicts.
+- **The other details:** the charts, the error chart's labels, where the underlining of wrong figures
+  begins, that each column has its own number under it and clear of its neighbors, the dotted line for
+  the point, and the crank's movement. The tests check which sound is chosen, but not how it sounds.
 
 The speed has no test. By hand, in Chromium with no GPU, a new step on Full size took 60 to 110 ms to
 show, with the switch on or off. With 40-digit fractions in all three fields, it took up to 370 ms.
