@@ -37,3 +37,38 @@ Each of these follows README.md, but could mislead a visitor.
    the drifted total that's negative, and the sentence doesn't say so.
 6. **A tiny value has no figures in the Exact column.** For `x/100000` at x = 1, with no decimals
    printed, it's `0.000…`, since that column stops three places after the printed ones.
+
+## 9 January 2027, a second review, at cadebd7
+
+**No bug found.** This looked where the review above didn't, again on the built page in Chromium.
+
+- The worksheet and the two charts of 250 random tables, against a separate exact model: every cell, dot
+  and bar, their marks, and the scales' labels. Each paper's heading, typed back in, gave the same table.
+- 910 random actions in one visit, mixing examples, fields, sliders, the switch, the motor, skips, drags
+  and keys in the middle of a drag. After every ten, the engine, verdict, forecast, charts and worksheet
+  matched a fresh page with the same settings and position, and the newest row was in view.
+- The commentary and the lit stage at each click of a turn, on five engines. The tones that Long carry
+  starts, which are seven clacks on its third turn, and none with the sound off.
+- Scrolling the paper through all 101 rows, its following the motor, printing the page, forced colors,
+  and the worksheet's longest numbers at three widths.
+- Two turns by touch on seven sizes of screen, two fingers on the crank, and slow presses while it runs.
+- 40 more odd formulas, typing in the middle of a field, a dead key, undo, Back and reload.
+- Ten whole tables in a row with the sound on. Memory leveled off at under 7 MB.
+
+Not tried, since this machine has none: another browser, a screen reader, a loudspeaker or a spreadsheet.
+
+### For the owner to decide
+
+None of these breaks a rule in README.md. They're numbered on from the six above, which still stand.
+
+7. **Following the verdict's advice can bring the first drift sooner.** For `7x/12` from 0 in steps of 1,
+   on 7 wheels with 1 after the point and none printed, it names x = 11 and says "More wheels after the
+   point hold that off." With any number from 2 to 29, the first drift is at x = 6, which is a tie. Fewer
+   rows drift (20 with 2, against 68), and the verdict then explains the tie.
+8. **A slip of the finger throws the printed rows away.** On Cubes at the last row, type an `x` after the
+   polynomial and delete it, and the paper is back to one row. Type `x^8+1` over it instead, and the page
+   says that "the engine keeps its last table", but that's now one row of the table of x, from the first
+   key. Nor does undo bring back a typed polynomial once an example has replaced it.
+9. **A copied number may not survive a spreadsheet,** a gap that README.md names. Spreadsheets commonly
+   keep 15 figures, where Full size copies 31, and take an x of `1/3` for a date. The page gives no
+   warning. This wasn't seen here, so try it in the club's spreadsheet before making a handout.
