@@ -60,6 +60,43 @@ test "a drift is marked from its first false figure" {
   expect verdict(tab).contains(" gave 1.4 in place of 1.3. ")
 }
 
+fn last_verdict(tab: BrowserTab) -> Text {
+  if tab.is_visible("Skip to the first spoiled row") { tab.click("Skip to the first spoiled row") }
+  if not tab.is_disabled("Skip to the last row") { tab.click("Skip to the last row") }
+  verdict(tab)
+}
+
+const no_remedy = "More wheels after the point can’t put off the first spoiled row."
+const remedy = "More wheels after the point hold that off."
+
+test "more wheels after the point aren't advised where one would overflow every row" {
+  tab = open_page()
+  tab.click("Full size")
+  paste_over(tab, "Polynomial", "8x^7/9")
+  expect last_verdict(tab).contains(" At x = 20051, ") and verdict(tab).ends_with(no_remedy)
+}
+
+test "more wheels after the point are advised until there are none to add" {
+  tab = open_page()
+  tab.click("Circle areas")
+  expect last_verdict(tab).ends_with(remedy)
+  enter_series(tab, "x/3", "0", "0.01")
+  set_wheels(tab, 31, 29, 29)
+  expect last_verdict(tab).ends_with(remedy)
+  set_wheels(tab, 31, 30, 30)
+  expect last_verdict(tab).contains(" At x = 0.02, ") and verdict(tab).ends_with(no_remedy)
+}
+
+test "more wheels after the point aren't advised where they'd spoil an earlier row" {
+  tab = open_page()
+  enter_series(tab, "7x/12", "0", "1")
+  set_wheels(tab, 7, 1, 0)
+  expect last_verdict(tab).contains(" At x = 11, ") and verdict(tab).ends_with(no_remedy)
+  set_wheels(tab, 7, 2, 0)
+  expect verdict(tab).contains(" At x = 6, ")
+    and verdict(tab).ends_with("so more wheels may not mend it.")
+}
+
 test "the paper scrolls to its newest row, right to the end of the table" {
   tab = open_page()
   tab.click("Sines")
