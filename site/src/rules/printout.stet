@@ -145,6 +145,24 @@ spec fn ends_with_reason(text: [u8], tabulation: Tabulation) -> Bool {
   }
 }
 
+// Whether `other` is the same table with more wheels after the point, and is right as far as row
+// `n`.
+spec fn puts_off(other: Tabulation, tabulation: Tabulation, n: Int) -> Bool {
+  other.settings.series == tabulation.settings.series
+    and other.settings.places == tabulation.settings.places
+    and other.rows.size == tabulation.rows.size
+    and other.settings.decimals > tabulation.settings.decimals
+    and every at, row in other.rows { at > n or row.mark == :sound }
+}
+
+spec fn ends_with_advice(text: [u8], tabulation: Tabulation, n: Int) -> Bool {
+  if any other: Tabulation { puts_off(other, tabulation, n) } {
+    text.ends_with("More wheels after the point hold that off.")
+  } else {
+    text.ends_with("More wheels after the point can’t put off the first spoiled row.")
+  }
+}
+
 // A few sentences on the lines that have been printed so far.
 pub fn verdict_on(lines: [Line], tabulation: Tabulation) -> Text {
   // It never calls a spoiled table right, and it counts every spoiled line.
@@ -155,6 +173,13 @@ pub fn verdict_on(lines: [Line], tabulation: Tabulation) -> Text {
   claim if lines.filter(line => line.mark != :sound).first()?.mark == Mark.overflowed
       and tabulation.is_signed[0] {
     ends_with_reason(result, tabulation)
+  }
+
+  // Except at a tie, it advises more wheels just when some that could really be set would help.
+  claim if lines.filter(line => line.mark != :sound).first() is some(line)
+      and line.mark == :drifted
+      and not tabulation.rows[line.number].exact.is_tie(tabulation.settings.places) {
+    ends_with_advice(result, tabulation, line.number)
   }
 
   marked = lines.filter(line => line.mark != :sound)

@@ -2,6 +2,7 @@ import ./series { series_of }
 import ./tabulation { Settings, tabulate }
 
 const promise = "More wheels after the point hold that off."
+const no_promise = "More wheels after the point can’t put off the first spoiled row."
 
 fn table_of(polynomial: Str, decimals: Size, places: Size) -> Tabulation {
   tabulate(Settings { series: series_of(polynomial, "0", "1"), wheels: 31, decimals, places }, 12)
@@ -30,6 +31,27 @@ test "the advice on a drift works when it's followed, and only a tie goes withou
   } else {
     expect 2 * (Int(x).pow(power) * Int(10).pow(places) % divisor.abs()) == divisor.abs()
   }
+}
+
+// The added constant leaves room for only a few wheels after the point, or for none.
+test "more wheels are advised just when cranking with them gets further" {
+  polynomial = each("7x/12", "x^2/7", "-5x^3/24", "x/3 - 4")
+  constant = each("0", "10^27", "6*10^28", "10^29")
+  (decimals, places): (Size, Size) = each((0, 0), (1, 0), (1, 1), (29, 29), (30, 30))
+  formula = "{polynomial} + {constant}"
+  cramped = table_of(formula, decimals, places)
+  n = cramped.rows.find_where(row => row.mark != :sound) else return
+  said = verdict(cramped)
+  if cramped.rows[n].mark == :overflowed or cramped.rows[n].exact.is_tie(places) {
+    expect not said.contains("More wheels")
+    return
+  }
+
+  gets_further = (30 - decimals).any_below(more => {
+    table_of(formula, decimals + 1 + more, places).rows[..=n].all(row => row.mark == :sound)
+  })
+
+  expect said.ends_with(if gets_further { promise } else { no_promise })
 }
 
 fn on_two_wheels(polynomial: Str, start: Str, step: Str) -> Tabulation {
