@@ -73,6 +73,10 @@ Where the brief is silent, the page does this:
 - Starting differences are rounded to the wheels after the point, and the printer rounds the result to
   the decimals printed. Ties go away from zero. So a row whose exact value is a tie can drift however
   many wheels there are, and the verdict says so.
+- On any other drift, the verdict says "More wheels after the point hold that off." just when some
+  choice with more of them, and the same decimals printed, prints the first marked row and every earlier
+  one right. That choice may need more wheels per column too. Otherwise it says "More wheels after the
+  point can’t put off the first spoiled row."
 - A row has *drifted* if it isn't the exact value, correctly rounded. It has *overflowed* if the sum
   that the result column should hold doesn't fit on its wheels.
 - Only the result is marked as overflowed. The number under a difference column is what its wheels
@@ -157,6 +161,12 @@ proved code the present table, and shows the answer.
    overflowed or drifted. See `copy_reads_back` in transcript.stet. That those are the rows printed so
    far, and that the text reaches the clipboard, are only tested. What a spreadsheet then makes of a
    ratio or a very long number is neither proved nor tested.
+8. **The verdict advises more wheels after the point only when they can put off the first spoiled row.**
+   This is proved of a verdict on a drift that isn't a tie. If it advises them, the engine prints that
+   row and all before it right on 31 wheels, with some greater number after the point. If it says that
+   they can't help, no choice with more after the point does so. See `verdict_on`, and
+   `Survey.can_put_off` in survey.stet. Telling a tie, and leaving the advice out of other verdicts, are
+   only tested.
 
 It's also proved that adding, negating and multiplying polynomials, and dividing one by a number, give
 the right value at every x (polynomial.stet), and that the worksheet calls a setting "exact" just when

@@ -20,8 +20,8 @@ pub fn best_choice(survey: Survey) -> Choice {
     invariant match least_drifted {
       none => every earlier in survey.trials[..done] { earlier.wheels is none }
       some(least) => best.decimals < survey.places + done
-        and survey.trials[best.decimals - survey.places]
-          == Trial { decimals: best.decimals, drifted: least, wheels: best.wheels }
+        and survey.trials[best.decimals - survey.places].drifted == least
+        and survey.trials[best.decimals - survey.places].wheels == best.wheels
     }
 
     wheels = trial.wheels else continue

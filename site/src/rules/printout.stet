@@ -7,6 +7,7 @@ import ./fraction { Fraction, is_nearest, power_of_ten }
 import ./proofs/arithmetic { multiple_plus, multiple_times }
 import ./row { Mark, Row }
 import ./series { Series }
+import ./survey { Survey, finer_wheels_help, no_finer_wheels_help }
 import ./tabulation { Tabulation }
 
 part proofs/printout
@@ -145,26 +146,15 @@ spec fn ends_with_reason(text: [u8], tabulation: Tabulation) -> Bool {
   }
 }
 
-// Whether `other` is the same table with more wheels after the point, and is right as far as row
-// `n`.
-spec fn puts_off(other: Tabulation, tabulation: Tabulation, n: Int) -> Bool {
-  other.settings.series == tabulation.settings.series
-    and other.settings.places == tabulation.settings.places
-    and other.rows.size == tabulation.rows.size
-    and other.settings.decimals > tabulation.settings.decimals
-    and every at, row in other.rows { at > n or row.mark == :sound }
-}
-
 spec fn ends_with_advice(text: [u8], tabulation: Tabulation, n: Int) -> Bool {
-  if any other: Tabulation { puts_off(other, tabulation, n) } {
-    text.ends_with("More wheels after the point hold that off.")
-  } else {
-    text.ends_with("More wheels after the point can’t put off the first spoiled row.")
-  }
+  (text.ends_with("More wheels after the point hold that off.")
+      and finer_wheels_help(tabulation, n))
+    or (text.ends_with("More wheels after the point can’t put off the first spoiled row.")
+      and no_finer_wheels_help(tabulation, n))
 }
 
 // A few sentences on the lines that have been printed so far.
-pub fn verdict_on(lines: [Line], tabulation: Tabulation) -> Text {
+pub fn verdict_on(lines: [Line], tabulation: Tabulation, survey: Survey) -> Text {
   // It never calls a spoiled table right, and it counts every spoiled line.
   spec spoiled = lines.count(line => line.mark != :sound)
   claim if spoiled > 0 { result.starts_with("{spoiled} of ") }
@@ -197,18 +187,21 @@ pub fn verdict_on(lines: [Line], tabulation: Tabulation) -> Text {
       + reason_for_range(tabulation)
   } else {
     "rounding in the setup gave {first.right}{first.wrong} in place of {first.correct}."
-      + " {advice_on_drift(tabulation.rows[first.number])}"
+      + " {advice_on_drift(tabulation, first.number, survey)}"
   }
 
   "{count} At x = {first.x}, {cause}"
 }
 
 // Wheels that fall short of a tie, as 13.4999 does of 13.5, round the wrong way however near it.
-fn advice_on_drift(row: Row) -> Str {
+fn advice_on_drift(tabulation: Tabulation, n: Size, survey: Survey) -> Str {
+  row = tabulation.rows[n]
   if row.exact.is_tie(row.places) {
     "The exact value is a tie, which the least error can tip, so more wheels may not mend it."
-  } else {
+  } else if survey.can_put_off(tabulation, n) {
     "More wheels after the point hold that off."
+  } else {
+    "More wheels after the point can’t put off the first spoiled row."
   }
 }
 

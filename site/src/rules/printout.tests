@@ -8,7 +8,10 @@ fn table_of(polynomial: Str, decimals: Size, places: Size) -> Tabulation {
   tabulate(Settings { series: series_of(polynomial, "0", "1"), wheels: 31, decimals, places }, 12)
 }
 
-fn verdict(tabulation: Tabulation) -> Text { verdict_on(lines_of(tabulation), tabulation) }
+fn verdict(tabulation: Tabulation, printed: Size = 13) -> Text {
+  survey = Survey(tabulation.settings.series, tabulation.settings.places, 12)
+  verdict_on(lines_of(tabulation)[..printed], tabulation, survey)
+}
 
 test "more wheels aren't promised to mend a tie that they never reach" {
   // At x = 9 it's 13.5, and the wheels hold 13.4999… however many there are.
@@ -19,15 +22,18 @@ test "more wheels aren't promised to mend a tie that they never reach" {
   }
 }
 
-test "the advice on a drift works when it's followed, and only a tie goes without it" {
+test "the advice on a drift works when it's followed, and is withheld only at a tie or where it fails" {
   power = each(1, 2, 3)
   divisor = each(-24, -6, 3, 6, 7, 8, 12, 14, 24, 60)
   places: Size = each(0, 1)
   polynomial = "x^{power}/{divisor}"
   cramped = table_of(polynomial, places + 1, places)
   x = cramped.rows.find_where(row => row.mark != :sound) else return
+  is_mended = table_of(polynomial, 20, places).rows[..=x].all(row => row.mark == :sound)
   if verdict(cramped).contains(promise) {
-    expect table_of(polynomial, 20, places).rows[x].mark == :sound
+    expect is_mended
+  } else if verdict(cramped).contains(no_promise) {
+    expect not is_mended
   } else {
     expect 2 * (Int(x).pow(power) * Int(10).pow(places) % divisor.abs()) == divisor.abs()
   }
@@ -77,7 +83,7 @@ test "only an overflow of a signed result gets a reason, which names its first n
   printed = each(1, 13)
   totals = List.filled_by(13, x => first + rise * x)
   tabulation = on_two_wheels("{first} + {rise}x", "0", "1")
-  said = verdict_on(lines_of(tabulation)[..printed], tabulation)
+  said = verdict(tabulation, printed: printed)
   if totals.find_where(total => total < 0) is some(x)
       and totals[..printed].any(total => not (-50 <= total <= 49)) {
     expect said.ends_with(" since the result goes below zero at x = {x}.")

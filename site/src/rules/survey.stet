@@ -14,7 +14,8 @@ part proofs/survey
 
 // `drifted` counts the rows that would drift with unlimited wheels before the point. `wheels` is
 // the fewest on which no row overflows, or none if a column can't have enough.
-pub data Trial { decimals: Size, drifted: Size, wheels: WheelCount? }
+// `right_rows` counts those before the first that's marked, on all the wheels that it can have.
+pub data Trial { decimals: Size, drifted: Size, wheels: WheelCount?, right_rows: Size }
 
 // There's a trial for each number of wheels after the point, from the `places` printed upward.
 pub type Survey {
@@ -32,7 +33,7 @@ pub spec fn Trial.has_room_on(self, wheels: Int) -> Bool {
   @wheels is some(fewest) and fewest <= wheels
 }
 
-pub spec fn Survey.is_about(self, table: Tabulation) -> Bool {
+pub fn Survey.is_about(self, table: Tabulation) -> Bool {
   table.settings.series == @series
     and table.settings.places == @places
     and table.rows.size == @turns + 1
@@ -56,6 +57,58 @@ pub proof fn Survey.foretells(self, table: Tabulation) {
   if not has_overflow(table) { drifts_as_worked_out(table, table.rows.size) }
 }
 
+// Whether `other` is the same table with more wheels after the point.
+spec fn is_finer(other: Tabulation, table: Tabulation) -> Bool {
+  other.settings.series == table.settings.series
+    and other.settings.places == table.settings.places
+    and other.rows.size == table.rows.size
+    and other.settings.decimals > table.settings.decimals
+}
+
+spec fn is_right_through(table: Tabulation, n: Int) -> Bool {
+  every at, row in table.rows { at > n or row.mark == :sound }
+}
+
+// Whether the widest columns, with these wheels after the point, are right through row `n`.
+spec fn decimals_help(decimals: Int, table: Tabulation, n: Int) -> Bool {
+  every other: Tabulation {
+    if is_finer(other, table)
+        and other.settings.wheels == most_wheels
+        and other.settings.decimals == decimals {
+      is_right_through(other, n)
+    }
+  }
+}
+
+pub spec fn finer_wheels_help(table: Tabulation, n: Int) -> Bool {
+  any decimals in table.settings.decimals + 1..most_wheels { decimals_help(decimals, table, n) }
+}
+
+pub spec fn no_finer_wheels_help(table: Tabulation, n: Int) -> Bool {
+  every other: Tabulation { not (is_finer(other, table) and is_right_through(other, n)) }
+}
+
+// Whether some choice with more wheels after the point prints row `n` and every earlier one right.
+pub fn Survey.can_put_off(self, table: Tabulation, n: Size) -> Bool {
+  require @is_about(table), n < table.rows.size
+  claim if result { finer_wheels_help(table, n) } else { no_finer_wheels_help(table, n) }
+
+  prove every other: Tabulation {
+    if is_finer(other, table) { bears_out(self, other, n) }
+  } by {
+    if is_finer(other, table) { is_right_as_worked_out(self, other, n) }
+  }
+
+  for trial in @trials {
+    if trial.decimals > table.settings.decimals and trial.right_rows > n {
+      prove decimals_help(trial.decimals, table, n)
+      return true
+    }
+  }
+
+  false
+}
+
 pub fn Survey.new(series: Series, places: Size, turns: Size) -> Survey {
   require places < most_wheels
   claim result.series == series and result.places == places and result.turns == turns
@@ -69,10 +122,12 @@ pub fn Survey.new(series: Series, places: Size, turns: Size) -> Survey {
     proof starts_alike(start, series, decimals)
     totals = result_totals(start, turns)
     prove values_of(totals) == running_totals(series, decimals, turns)
+    drifts = find_drifts(totals, correct, unprinted)
     Trial {
       decimals,
-      drifted: count_drifted(totals, correct, unprinted),
+      drifted: drifts.count(has_drifted => has_drifted),
       wheels: fewest_wheels(totals, decimals),
+      right_rows: count_right_rows(totals, drifts),
     }
   })
 
@@ -106,19 +161,53 @@ fn result_totals(start: [Integer], turns: Size) -> List<Integer> {
   totals
 }
 
-fn count_drifted(totals: [Integer], correct: [Integer], unprinted: Size) -> Size {
+// Whether each row would drift, with unlimited wheels before the point.
+fn find_drifts(totals: [Integer], correct: [Integer], unprinted: Size) -> List<Bool> {
   proved require correct.size == totals.size
-  claim result == misprints(values_of(totals), values_of(correct), unprinted, totals.size)
-
-  last_place = power_of_ten(unprinted)
-  var count: Size = 0
-  for n, total in totals {
-    invariant count == misprints(values_of(totals), values_of(correct), unprinted, n)
-
-    if Fraction(total, last_place).rounded(0).compare(correct[n]) != 0 { count += 1 }
+  claim result.size == totals.size
+  claim every n, has_drifted in result {
+    has_drifted == (nearest(totals[n].value(), capacity(unprinted)) != correct[n].value())
   }
 
-  count
+  claim result.count(has_drifted => has_drifted)
+    == misprints(values_of(totals), values_of(correct), unprinted, totals.size)
+
+  last_place = power_of_ten(unprinted)
+  var drifts = List<Bool>()
+  for n, total in totals {
+    invariant drifts.size == n and every earlier, has_drifted in drifts {
+      has_drifted
+        == (nearest(totals[earlier].value(), capacity(unprinted)) != correct[earlier].value())
+    }
+
+    invariant drifts.count(has_drifted => has_drifted)
+      == misprints(values_of(totals), values_of(correct), unprinted, n)
+
+    drifts.push(Fraction(total, last_place).rounded(0).compare(correct[n]) != 0)
+  }
+
+  drifts
+}
+
+fn count_right_rows(totals: [Integer], drifts: [Bool]) -> Size {
+  proved require drifts.size == totals.size
+  claim result <= totals.size
+  claim every n in 0..result { not drifts[n] and fits_widest(values_of(totals), n) }
+  claim if result < totals.size { drifts[result] or not fits_widest(values_of(totals), result) }
+
+  is_signed = goes_negative(totals)
+  range = power_of_ten(most_wheels)
+  for n, total in totals {
+    if drifts[n] or size_on_wheels(total, is_signed).compare(range) >= 0 { return n }
+  }
+
+  totals.size
+}
+
+fn goes_negative(totals: [Integer]) -> Bool {
+  claim result == any total in values_of(totals) { total < 0 }
+
+  totals.any(total => total.sign() < 0)
 }
 
 fn fewest_wheels(totals: [Integer], decimals: Size) -> WheelCount? {
@@ -128,8 +217,7 @@ fn fewest_wheels(totals: [Integer], decimals: Size) -> WheelCount? {
     all_fit(values_of(totals), wheels) == (result is some(fewest) and fewest <= wheels)
   }
 
-  is_signed = totals.any(total => total.sign() < 0)
-  prove is_signed == any total in values_of(totals) { total < 0 }
+  is_signed = goes_negative(totals)
   var largest = Integer.from_int(0)
   for n, total in totals {
     invariant every wheels: Int {

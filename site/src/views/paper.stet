@@ -43,7 +43,7 @@ pub view Paper() {
     </div>
     <CopyButton/>
     <Skip/>
-    <p class="verdict">{verdict_on(@lines, workshop.tabulation)}</p>
+    <p class="verdict">{verdict_on(@lines, workshop.tabulation, workshop.survey)}</p>
   </section>
 }
 

@@ -50,10 +50,32 @@ spec fn all_fit(totals: [Int], wheels: Int) -> Bool {
   every total in totals { fits(total, wheels, is_signed) }
 }
 
+spec fn fits_widest(totals: [Int], n: Int) -> Bool {
+  require 0 <= n < totals.size
+
+  fits(totals[n], most_wheels, any total in totals { total < 0 })
+}
+
+spec fn is_right_on_widest(totals: [Int], correct: [Int], unprinted: Int, n: Int) -> Bool {
+  require 0 <= n < totals.size, n < correct.size
+
+  fits_widest(totals, n) and nearest(totals[n], capacity(unprinted)) == correct[n]
+}
+
+// Whether the first `count` rows are right on the widest columns, and any next one isn't.
+spec fn are_right_rows(count: Int, totals: [Int], correct: [Int], unprinted: Int) -> Bool {
+  require correct.size == totals.size
+
+  0 <= count <= totals.size
+    and (every n in 0..count { is_right_on_widest(totals, correct, unprinted, n) })
+    and (count == totals.size or not is_right_on_widest(totals, correct, unprinted, count))
+}
+
 spec fn is_trial_of(trial: Trial, series: Series, places: Int, turns: Size) -> Bool {
   totals = running_totals(series, trial.decimals, turns)
   correct = correct_values(series, places, turns)
   trial.drifted == misprints(totals, correct, trial.decimals - places, turns + 1)
+    and are_right_rows(trial.right_rows, totals, correct, trial.decimals - places)
     and not trial.has_room_on(trial.decimals)
     and every wheels in trial.decimals + 1..=most_wheels {
       trial.has_room_on(wheels) == all_fit(totals, wheels)
@@ -118,6 +140,53 @@ proof fn drifts_as_worked_out(table: Tabulation, count: Int) {
     has_running_totals(table)
     row_drifts(table, count - 1)
   }
+}
+
+// No wheels stay right for longer than their trial says, and the widest columns do just as it says.
+spec fn bears_out(survey: Survey, table: Tabulation, n: Int) -> Bool {
+  require survey.is_about(table)
+
+  if survey.trials[table.settings.decimals - survey.places].right_rows <= n {
+    not is_right_through(table, n)
+  } else {
+    table.settings.wheels < most_wheels or is_right_through(table, n)
+  }
+}
+
+proof fn is_right_as_worked_out(survey: Survey, table: Tabulation, n: Int) {
+  require survey.is_about(table), 0 <= n < table.rows.size
+  claim bears_out(survey, table, n)
+
+  trial = survey.trials[table.settings.decimals - survey.places]
+  if trial.right_rows <= n {
+    row_is_right(table, trial.right_rows)
+  } else if table.settings.wheels == most_wheels {
+    prove every at in 0..=n { table.rows[at].mark == :sound } by { row_is_right(table, at) }
+  }
+}
+
+proof fn row_is_right(table: Tabulation, n: Int) {
+  spec settings = table.settings
+  spec correct = correct_values(settings.series, settings.places, table.rows.size - 1)
+
+  require 0 <= n < table.rows.size
+
+  spec is_right =
+    is_right_on_widest(totals_of(table), correct, settings.decimals - settings.places, n)
+  claim if table.rows[n].mark == :sound { is_right }
+  claim if is_right and settings.wheels == most_wheels { table.rows[n].mark == :sound }
+
+  has_running_totals(table)
+  capacity_grows(settings.wheels, most_wheels)
+  if table.rows[n].mark != :overflowed { row_drifts(table, n) }
+}
+
+proof fn capacity_grows(wheels: Int, more: Int) {
+  require wheels <= more
+  decreases more - wheels
+  claim capacity(wheels) <= capacity(more)
+
+  if wheels < more { capacity_grows(wheels, more - 1) }
 }
 
 proof fn row_drifts(table: Tabulation, n: Int) {
