@@ -96,6 +96,10 @@ Where the brief is silent, the page does this:
   cut. Zero is `0`. The labels for the ends of the curve's scale and of x keep the same things.
 - A new polynomial, first x or step starts a new table. Changing the wheels keeps the row. While a
   field can't be read, the engine keeps the last polynomial, first x and step that could.
+- When an edit replaces a table that has more than one row printed, the page remembers it. If edits bring
+  back the same polynomial, first x and step, however they're spelled, those rows come back on the present
+  wheels. The crank is then at rest at the last of them, and the motor is off. Moving the crank or picking
+  an example forgets the table. A touch or a key that leaves the crank where it was doesn't.
 
 ## The rules, and what's proved
 
@@ -184,6 +188,8 @@ The rest is only tested:
   long lines fit across the paper in each layout.
 - **That the table, the crank and the advice follow the fields,** and that the switch keeps the wheels at
   the best, which four claims in workshop.stet check after every event of a page test.
+- **Remembering a table.** Random edits and moves are compared with a model of the rule, and a fifth claim
+  checks that none is remembered once the crank has moved.
 - **The other words:** the polynomial in the paper's heading, the commentary, the copy's message, the
   worksheet's figures and the rest of the verdict. That includes writing its "below zero" x as the paper
   does, and leaving that sentence out of other verdicts.

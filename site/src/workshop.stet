@@ -5,6 +5,7 @@ import ./rules/cycle { beat_at }
 import ./rules/entries { Entries }
 import ./rules/examples { Example, entries_for, turns_in_table }
 import ./rules/printout { lines_of }
+import ./rules/series { Series }
 import ./rules/survey { Survey }
 import ./rules/tabulation { tabulate }
 
@@ -16,6 +17,13 @@ pub var is_choosing = false
 
 // This is the last one that could be read, so the engine stands still while a field is half typed.
 var series = entries_for(:cubes).series() else panic("the first example is unreadable")
+
+// The last table with rows cranked out that an edit replaced, in case the edit was a slip.
+data Remembered { series: Series, turn: Size }
+var remembered: Remembered? = none
+
+// Whatever moves the crank has to forget it.
+tested claim if @remembered is not none { not @crank.can_go(:back) }
 
 // The table is for what's in the fields whenever they can be read, and the crank fits the engine.
 tested claim if @entries.series() is some(entered) { entered == @series }
@@ -55,20 +63,29 @@ pub live row_on_wheels = @tabulation.row_on_wheels(@turn, @click)
 // Whether the crank is at the top, between two turns.
 pub live is_resting = @click == 0 and @fraction == 0.0
 
-// A new series starts a new table. Other changes keep the row, so that a visitor can watch a
-// spoiled table mend as wheels are added.
+// Only a change of series changes the row, so that a visitor can watch a spoiled table mend as
+// wheels are added.
 pub fn enter(changed: Entries) {
   @entries = changed
-  if changed.series() is some(entered) and entered != @series {
-    @series = entered
-    go_to(0)
-  }
+  if changed.series() is some(entered) and entered != @series { change_series(entered) }
 
   if @is_choosing {
     @entries = Entries { ..changed, wheels: @best.wheels, decimals: @best.decimals }
   }
 
   @crank = @crank.refitted(@entries.wheels)
+}
+
+// The remembered table gets its rows back, and any other starts afresh.
+fn change_series(entered: Series) {
+  if @turn > 0 { @remembered = Remembered { series: @series, turn: @turn } }
+  @series = entered
+  go_to(if @remembered is some(table) and table.series == entered { table.turn } else { 0 })
+}
+
+// A table is remembered only while the crank is at its start, so to be anywhere else it has moved.
+fn forget_if_moved() {
+  if @crank.can_go(:back) { @remembered = none }
 }
 
 // For a change that sets the wheels, which the switch would only undo.
@@ -89,6 +106,7 @@ pub fn set_choosing(is_on: Bool) {
 pub fn load(example: Example) {
   enter_by_hand(entries_for(example))
   go_to(0)
+  @remembered = none
 }
 
 pub fn aim(direction: Direction, stride: Stride) { @crank.aim(direction, stride) }
@@ -97,12 +115,19 @@ pub fn run_or_pause() {
   if @crank.motion == :running { @crank.let_go() } else { @crank.run() }
 }
 
-pub fn go_to(turn: Size) { @crank = Crank(@entries.wheels, turn: turn) }
+pub fn go_to(turn: Size) {
+  @crank = Crank(@entries.wheels, turn: turn)
+  forget_if_moved()
+}
 
 pub fn set_speed(notch: Speed) { @speed = notch }
 
 pub fn take_hold(bearing: F64?) { @crank.take_hold(bearing) }
-pub fn follow(bearing: F64?) { @crank.follow(bearing) }
+
+pub fn follow(bearing: F64?) {
+  @crank.follow(bearing)
+  forget_if_moved()
+}
 
 pub fn let_go() {
   if @crank.motion is :held(_) { @crank.let_go() }
@@ -117,6 +142,7 @@ task motor {
 
     // A hidden tab gets no frames, so a long gap counts as a short one.
     @crank.drive(min(now - last_frame, 100.0) / 1000.0, @turns_a_second)
+    forget_if_moved()
     last_frame = now
   }
 }
