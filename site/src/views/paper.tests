@@ -187,6 +187,33 @@ test "a line fits across the paper, however many figures it has" {
   }
 }
 
+test "a tiny exact value keeps its sign, size and figures, and fits on a phone" {
+  set_time_limit(120s)
+  tab = open_page()
+  enter_series(tab, "-x/300000", "0", "1")
+  press(tab, "Forward a turn", times: 3)
+  expect printout(tab) == [
+    "0 | 0 | 0 | exact",
+    "1 | 0 | −0.00000333… | rounded",
+    "2 | 0 | −0.00000666… | rounded",
+    "3 | 0 | −0.00001 | rounded",
+  ]
+
+  for width in [320, 390] {
+    tab.resize(width, 800)
+    expect not tab.overflows_horizontally(css(".sheet"))
+  }
+
+  paste_over(tab, "Polynomial", "x/3/10^30")
+  press(tab, "Forward a turn")
+  expect printout(tab)[1] == "1 | 0 | 3.33… × 10⁻³¹ | rounded"
+  for width in [320, 390] {
+    tab.resize(width, 800)
+    expect not tab.overflows_horizontally(css(".sheet"))
+    expect not tab.overflows_horizontally(css("html"))
+  }
+}
+
 fn message(tab: BrowserTab) -> Text { tab.texts(css(".copier [role=status]")).join("") }
 
 // Presses the button, and returns the lines on the clipboard, each of which has to be ended.

@@ -29,3 +29,10 @@ test "a step of zero repeats the same x" {
   tab.type("Step", "0")
   expect tab.count(css(".working .heading", text: "x = 1")) == 4
 }
+
+test "a tiny difference keeps its figures, and the other cells are cut as ever" {
+  tab = open_page()
+  tab.type("Step", "0.01")
+  expect tab.texts(css(".entry"))[..10].join(" ")
+    == "0.970… 0.029… 0.0006 0.000006 1 0.030… 0.000606 1.030… 0.030… 1.061…"
+}
