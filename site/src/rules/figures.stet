@@ -47,7 +47,7 @@ pub spec fn is_in_decimals(text: [u8], number: Fraction, places: Int) -> Bool {
 }
 
 // Whether the text is a number in full, or else its first `most` decimals and a sign of more.
-pub spec fn is_expansion(text: [u8], number: Fraction, least: Int, most: Int) -> Bool {
+spec fn is_expansion(text: [u8], number: Fraction, least: Int, most: Int) -> Bool {
   require most >= 0
 
   (top, bottom) = (number.numerator.value(), number.denominator.value())
@@ -79,6 +79,23 @@ spec fn is_true_to(text: [u8], number: Fraction) -> Bool {
     is_scaled(lead, exponent, number)
       and keeps_figures(front, lead)
       and text == front + " × 10" + superscript(exponent)
+  }
+}
+
+// Whether a number that isn't zero would be cut to nothing but zeros.
+spec fn vanishes_at(number: Fraction, places: Int) -> Bool {
+  0 < number.numerator.value().abs() * capacity(places) < number.denominator.value()
+}
+
+// Whether the text is a number cut at `most` decimals, or else keeps the figures that lie past
+// them.
+pub spec fn is_shortened(text: [u8], number: Fraction, least: Int, most: Int) -> Bool {
+  require most >= 0
+
+  if vanishes_at(number, most) {
+    is_true_to(text, number)
+  } else {
+    is_expansion(text, number, least, most)
   }
 }
 
@@ -145,6 +162,8 @@ pub fn in_decimals(number: Fraction, places: Size) -> Text {
 
 // The leading digits of a number, unrounded. It ends in "…" if there are more.
 pub fn expansion(number: Fraction, least: Size, most: Size) -> Text {
+  // Every number that's cut is cut here, so none can lose all its figures.
+  proved require not vanishes_at(number, most)
   claim if least <= most { is_expansion(result, number, least, most) }
 
   if places_for(number, least, most) is some(places) {

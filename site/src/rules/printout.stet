@@ -2,7 +2,7 @@
 import big { Integer }
 import fields
 import ./column { capacity }
-import ./figures { is_expansion, is_in_decimals, is_ratio, numeral, read_back }
+import ./figures { is_in_decimals, is_ratio, is_shortened, numeral, read_back }
 import ./fraction { Fraction, is_nearest, power_of_ten }
 import ./proofs/arithmetic { multiple_plus, multiple_times }
 import ./row { Mark, Row }
@@ -37,7 +37,7 @@ pub spec fn is_line_for(line: Line, row: Row) -> Bool {
     and line.correct == numeral(row.correct.value(), row.places)
     and line.correct.starts_with(line.right)
     and line.wrong.is_empty() == (row.printed.value() == row.correct.value())
-    and is_expansion(line.exact, row.exact, row.places, row.places + 3)
+    and is_shortened(line.exact, row.exact, row.places, row.places + 3)
     and is_note_for(line.note, row)
 }
 

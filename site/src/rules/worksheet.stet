@@ -2,7 +2,7 @@
 import big { Integer }
 import fields
 import ./column { capacity, fits, only_one_fits }
-import ./figures
+import ./figures { is_shortened }
 import ./series { starting_row }
 import ./tabulation { Tabulation }
 
@@ -36,6 +36,15 @@ pub fn worksheet_for(tabulation: Tabulation) -> List<Line> {
 }
 
 fn differences_at(tabulation: Tabulation, row: Int, count: Size) -> Line {
+  claim result.cells.size == count and every order, cell in result.cells {
+    is_shortened(
+      cell.text,
+      tabulation.settings.series.difference(order, row),
+      0,
+      tabulation.settings.decimals + 3,
+    )
+  }
+
   settings = tabulation.settings
   cells = List.filled_by(count, order => Cell {
     text: figures.expansion(
