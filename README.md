@@ -94,6 +94,9 @@ Where the brief is silent, the page does this:
   its first three significant figures, and its size, by the point or by a power of ten: `0.00999…` or
   `−9.99…×10⁻⁷`. Figures are cut, never rounded, and "…" appears just when one other than 0 has been
   cut. Zero is `0`. The labels for the ends of the curve's scale and of x keep the same things.
+- The Exact column is cut three places past the printed decimals, and the worksheet three places past the
+  wheels. A value that would be cut to nothing but zeros keeps its sign, its size and three significant
+  figures instead, as in `0.000606` or `3.33… × 10⁻³¹`.
 - A new polynomial, first x or step starts a new table. Changing the wheels keeps the row. While a
   field can't be read, the engine keeps the last polynomial, first x and step that could.
 - When an edit replaces a table that has more than one row printed, the page remembers it. If edits bring
@@ -132,8 +135,8 @@ proved code the present table, and shows the answer.
 
    The paper's text is proved too. The printed figures, sign and point are the row's number. "exact"
    means that they equal the polynomial, "rounded" that they're its correct rounding, and a drift's arrow
-   points the right way. The x is given in full. The Exact column is the true value, cut with "…" if it
-   runs more than three places past the printed ones. See `lines_of` in printout.stet.
+   points the right way. The x is given in full. The Exact column is the true value, in full or
+   shortened as in rule 4. See `lines_of` in printout.stet.
 
    The verdict is proved to count every marked row that's been printed. If the first of them is an
    overflow, and the range is halved, it ends with the x at which the running total first goes below
@@ -141,12 +144,17 @@ proved code the present table, and shows the answer.
 
    The engine's own warning is proved to be the mark of the number on the result wheels. While those are
    being added to, it stays that of the last row. See `row_on_wheels`.
-4. **A number that's shortened under a column, or on the chart of the curve, keeps its sign, its size
-   and at least three significant figures.** It's proved that the figures are cut and not rounded, with
-   "…" just when more follow, and that the point or exponent is right. Under a column, the number is the
-   one on the wheels, which isn't the true difference if that has lost its top digits. See `brief` and
-   `engraved` in figures.stet. Writing the exponent in raised digits, leaving out the spaces around `×`,
-   keeping a short number whole, and finding the ends of the curve are only tested.
+4. **A shortened number, wherever it's shown, never misleads about its sign, its size or a figure that it
+   shows.** Numbers are shortened under the columns, on the chart of the curve, in the Exact column and in
+   the worksheet. For all four, it's proved that the sign is kept, that the figures are cut and not
+   rounded, with "…" just when more follow, and that the point or exponent is right. It's also proved that
+   no number is cut to nothing but zeros. One that would be keeps at least three significant figures, as
+   does any under a column or on a chart. See `brief`, `engraved` and `shortened` in figures.stet.
+
+   Under a column, the number is the one on the wheels, which isn't the true difference if that has lost
+   its top digits. These are only tested: writing the exponent in raised digits, leaving out the spaces
+   around `×`, keeping a short number whole, finding the ends of the curve, which rows the worksheet has,
+   and the powers of ten that label the wheels and the error chart.
 5. **If any choice of wheels prints all 101 rows right, the best does, and no choice with fewer wheels
    per column does.** More widely, the best is proved to be just as "Choosing the wheels" defines it,
    going by the tables that the engine would really print. See `none_is_better` in choice.stet.
@@ -191,7 +199,7 @@ The rest is only tested:
 - **Remembering a table.** Random edits and moves are compared with a model of the rule, and a fifth claim
   checks that none is remembered once the crank has moved.
 - **The other words:** the polynomial in the paper's heading, the commentary, the copy's message, the
-  worksheet's figures and the rest of the verdict. That includes writing its "below zero" x as the paper
+  worksheet's x and settings, and the rest of the verdict. That includes writing its "below zero" x as the paper
   does, and leaving that sentence out of other verdicts.
 - **The other details:** the charts, the error chart's labels, where the underlining of wrong figures
   begins, that each column has its own number under it and clear of its neighbors, the dotted line for

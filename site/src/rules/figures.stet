@@ -160,8 +160,16 @@ pub fn in_decimals(number: Fraction, places: Size) -> Text {
   fixed(number.rounded(places), places)
 }
 
+// A number cut after `most` decimals, unless that would leave only zeros.
+pub fn shortened(number: Fraction, least: Size, most: Size) -> Text {
+  claim if least <= most { is_shortened(result, number, least, most) }
+
+  is_tiny = number.numerator.abs().mul(power_of_ten(most)).compare(number.denominator) < 0
+  if is_tiny and not number.is_zero() { brief(number) } else { expansion(number, least, most) }
+}
+
 // The leading digits of a number, unrounded. It ends in "…" if there are more.
-pub fn expansion(number: Fraction, least: Size, most: Size) -> Text {
+fn expansion(number: Fraction, least: Size, most: Size) -> Text {
   // Every number that's cut is cut here, so none can lose all its figures.
   proved require not vanishes_at(number, most)
   claim if least <= most { is_expansion(result, number, least, most) }
@@ -182,7 +190,7 @@ pub fn in_full(number: Fraction) -> Text {
   ratio(number)
 }
 
-// A number that's short enough to label a chart with. It keeps at least three significant figures.
+// A number that's short enough for a label or a cell. It keeps at least three significant figures.
 pub fn brief(number: Fraction) -> Text {
   claim is_true_to(result, number)
 
@@ -278,9 +286,12 @@ pub fn column_name(order: Int) -> Text {
 expect fixed(Integer.from_int(-5), 2) == "−0.05"
 expect fixed(Integer.from_int(1200), 0) == "1200"
 expect expansion(Fraction.of(2, 3), 2, 4) == "0.6666…"
-expect expansion(Fraction.of(-1, 3000), 0, 2) == "−0.00…"
 expect expansion(Fraction.of(1, 2), 2, 4) == "0.50"
 expect expansion(Fraction.of(1, 8), 2, 4) == "0.125"
+expect shortened(Fraction.of(-1, 3000), 0, 2) == "−0.000333…"
+expect shortened(Fraction.of(1, 99), 0, 2) == "0.01…"
+expect shortened(Fraction.of(1, 101), 0, 2) == "0.00990…"
+expect shortened(Fraction.of(0, 7), 2, 5) == "0.00"
 expect in_full(Fraction.of(6, 4)) == "1.5"
 expect in_full(Fraction.of(-8, 6)) == "−4/3"
 expect ratio(Fraction.of(0, 6)) == "0"

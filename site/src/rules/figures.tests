@@ -28,3 +28,13 @@ test "any fraction is labelled truly" (top: Int, bottom: u32, up: u8, down: u8) 
   )
   expect reads_as(brief(number), number)
 }
+
+test "a number that lies past the last place is still written truly" (
+  top: i8,
+  bottom: u8,
+  down: u8,
+) {
+  places: Size = each(3, 10, 33)
+  number = Fraction(Integer.from_int(top), power_of_ten(places + 3 + down).mul_int(Int(bottom) + 1))
+  expect reads_as(shortened(number, 0, places), number)
+}

@@ -113,7 +113,7 @@ fn line_of(row: Row, number: Int, x: Str) -> Line {
   printed = figures.fixed(row.printed, row.places)
   correct = figures.fixed(row.correct, row.places)
   (right, wrong) = split_at_error(printed, correct)
-  exact = figures.expansion(row.exact, row.places, row.places + extra_places)
+  exact = figures.shortened(row.exact, row.places, row.places + extra_places)
   Line { number, x, right, wrong, correct, exact, mark: row.mark, note: note_on(row) }
 }
 

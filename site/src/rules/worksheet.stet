@@ -47,7 +47,7 @@ fn differences_at(tabulation: Tabulation, row: Int, count: Size) -> Line {
 
   settings = tabulation.settings
   cells = List.filled_by(count, order => Cell {
-    text: figures.expansion(
+    text: figures.shortened(
       settings.series.difference(order, row),
       0,
       settings.decimals + extra_places,
