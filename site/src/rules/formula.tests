@@ -63,6 +63,13 @@ test "a decimal with a raised point isn't taken for a product" {
   expect reads("2·x·5") == "10x" and reads("x²·5") == "5x²" and reads("2·(5)") == "10"
 }
 
+test "what's only like a root or a recurring decimal is still read" {
+  expect reads("x^3/2") == "x³/2" and reads("2^11/2") == "1024"
+  expect ["x^(1)/2", "x¹/2", "x^1÷2", "x^1*1/2"].all(text => reads(text) == "x/2")
+  expect ["0.1*(6)x", "0.1 (6)x", "0.1( 6 )x", "0.1(6x)"].all(text => reads(text) == "0.6x")
+  expect reads("2(3)x") == "6x" and reads("0.5(2+1)x") == "1.5x" and reads("2.(1.5)") == "3"
+}
+
 // The marks that people put between the figures of one number, as a point or to group them.
 const number_marks: List<Text> = [
   ".",

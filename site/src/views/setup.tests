@@ -1,5 +1,5 @@
 import test_tabs { BrowserTab, css, wait }
-import ../helpers { open_page, press, totals, wheels }
+import ../helpers { open_page, paste_over, press, totals, wheels }
 
 with test_tabs
 
@@ -31,6 +31,28 @@ test "the polynomial may have a name or a bracketed power, but the step can't ha
 
   tab.type("Step", "y = 1")
   expect tab.attribute("Step", "aria-invalid") == "true"
+}
+
+const root_advice = "A power has to be a whole number, and half of x is x/2."
+const recurring_advice = "Write a recurring decimal as a fraction, or a product with *."
+
+test "a root or a recurring decimal is refused in any field, and the engine keeps its table" {
+  set_time_limit(120s)
+  tab = open_page()
+  for (field, text, advice) in [
+    ("Polynomial", "x^1/2", root_advice),
+    ("Polynomial", "x**1/3", root_advice),
+    ("Polynomial", "(x + 1)^1 / 2", root_advice),
+    ("Polynomial", "0.1(6)x", recurring_advice),
+    ("Step", "0.(3)", recurring_advice),
+    ("First x", "2^1/2", root_advice),
+  ] {
+    tab.click("Cubes")
+    paste_over(tab, field, text)
+    expect remark(tab).starts_with("{field}: {advice} ")
+    expect tab.attribute(field, "aria-invalid") == "true"
+    expect tab.is_visible("A table of x³") and totals(tab) == ["1", "7", "6", "6"]
+  }
 }
 
 test "a negative difference goes on the wheels as its complement" {
