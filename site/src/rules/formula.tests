@@ -101,6 +101,28 @@ test "a mark inside a number is read as a decimal point or refused" (whole: u8, 
   }
 }
 
+const gaps: List<Text> = ["", " ", "\t ", "\u{a0}"]
+
+test "a root is never read as a division, however it's spaced" (base: u8, root: u8, gap: [u8; 3]) {
+  [a, b, c] = gap.map(it => gaps[it % gaps.size]) else panic("there are three")
+  for sign in ["^", "**"] {
+    power = "{sign}{a}1{b}/{c}{root}"
+    expect read_number("{base}{power}") fails _
+    for place in ["x#", "y = 3x# + 1", "(x + {base})#", "(2#)x", "x^2 - x #"] {
+      expect read_polynomial(place.replace("#", power)) fails _
+    }
+  }
+}
+
+test "a recurring decimal is never read as a product" (whole: u8?, fixed: u8?, recurring: u32) {
+  (front, middle) = (whole.map(it => "{it}") else "", fixed.map(it => "{it}") else "")
+  decimal = "{front}.{middle}({recurring})"
+  for place in ["#", "-#", "1 + #", "2*#/3", "(#)^2"] {
+    expect read_number(place.replace("#", decimal)) fails _
+    expect read_polynomial(place.replace("#", decimal) + "x") fails _
+  }
+}
+
 test "each mistake gets its own advice" {
   expect read_polynomial("  ") fails Mistake.empty
   expect read_polynomial("x +") fails Mistake.unfinished
@@ -193,7 +215,7 @@ type Formula =
 type Binding = sum | product | signed | power | atom
 
 // Its value is `top` over `bottom`. No part of it has a degree above `degree`, or a number of more
-// than `digits` digits.
+// than `digits` digits. It's ambiguous if some part could be a root or a recurring decimal.
 data Typed {
   text: Text,
   binding: Binding = :atom,
@@ -201,6 +223,7 @@ data Typed {
   bottom: Integer,
   degree: Int = 0,
   digits: Int,
+  is_ambiguous: Bool = false,
 }
 
 fn Typed.within(self, binding: Binding) -> Text {
@@ -260,6 +283,16 @@ fn raised(base: Typed, raising: Raising, exponent: Exponent) -> Typed? {
     bottom: base.bottom.pow(exponent),
     degree: base.degree * max(exponent, 1),
     digits: (base.digits + 1) * max(exponent, 1),
+    is_ambiguous: base.is_ambiguous,
+  }
+}
+
+// The model's decimals all have two places.
+fn could_be_misread(before: Str, operator: Operator, after: Str) -> Bool {
+  match operator {
+    :slash => before.ends_with("^1") or before.ends_with("** 1")
+    :beside => before.bytes.get(before.size - 3) == '.' and after.bytes.all(it => it.is_digit())
+    else => false
   }
 }
 
@@ -276,6 +309,7 @@ fn joined(a: Typed, operator: Operator, b: Typed) -> Typed? {
     bottom: a.bottom.mul(b.bottom),
     degree: a.degree + b.degree,
     digits: a.digits + b.digits + 1,
+    is_ambiguous: a.is_ambiguous or b.is_ambiguous or could_be_misread(before, operator, b.text),
   }
 
   match operator {
@@ -302,6 +336,11 @@ fn expect_read_as_typed(formula: Formula) {
   for sevenths in [-20, -7, -1, 0, 2, 7, 15, 70] {
     at = Fraction.of(sevenths, 7)
     model = typed(formula, at) else return
+    if model.is_ambiguous {
+      expect read_polynomial(model.text) fails _
+      return
+    }
+
     polynomial = read_polynomial(model.text) catch mistake {
       is_too_long = mistake == :too_long and (model.digits > 40 or model.text.size > 400)
       expect is_too_long or (mistake == :degree_too_high and model.degree > 7)
@@ -323,6 +362,7 @@ test "every pair of signs is read in the right order" {
       for (a, b, c) in [
         (Formula.x, Formula.whole(7), Formula.whole(3)),
         (:whole(5), :negated(:x), :power(:x, :raised, 2)),
+        (:power(:x, :caret, 1), :hundredths(150), :whole(3)),
       ] {
         expect_read_as_typed(:joined(:joined(a, first, b), second, c))
         expect_read_as_typed(:joined(a, first, :joined(b, second, c)))
