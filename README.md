@@ -70,6 +70,11 @@ Where the brief is silent, the page does this:
   `1/2x` is half of x. `2·5` is refused, since it could mean 2.5 or 10. A power can be written as
   `2^10`, `2^(10)`, `2**10` or `2¹⁰`. The polynomial may begin with one `y =` or `f(x) =`, but the first
   x and the step may not. A power's brackets are one pair, with only a whole number inside.
+- Two more spellings are refused in all three fields. One is `^1` or `**1` with a `/` next, spaces or not,
+  since `x^1/2` could mean a square root. Any other power is divided, so `x^3/2` is half of x³, and
+  `x^(1)/2`, `x¹/2` and `x^1÷2` are half of x. The other is a number with a decimal point, followed with no
+  space by brackets that hold only figures, since `0.1(6)` or `0.(3)` could be a recurring decimal.
+  `0.1*(6)`, `0.1 (6)` and `0.1( 6 )` are products.
 - Starting differences are rounded to the wheels after the point, and the printer rounds the result to
   the decimals printed. Ties go away from zero. So a row whose exact value is a tie can drift however
   many wheels there are, and the verdict says so.

@@ -21,6 +21,8 @@ pub table Mistake | advice: Str {
   no_operator     | "A sign is missing before a number. For a power, write x^2."
   comma           | "Write decimals with a point, and no commas."
   raised_point    | "Write a decimal as 2.5, or a product as 2*5."
+  recurring       | "Write a recurring decimal as a fraction, or a product with *."
+  root            | "A power has to be a whole number, and half of x is x/2."
   unmatched       | "The brackets don’t pair up."
   bad_power       | "A power has to be a whole number, as in x^3."
   divides_by_x    | "Dividing by x doesn’t give a polynomial."
@@ -39,6 +41,7 @@ pub fn read_number(text: Str) -> Fraction {
 fn read_formula(text: Str, may_be_named: Bool = false) -> Polynomial {
   if text.size > longest_formula { fail Mistake.too_long }
   if has_raised_point(text) { fail Mistake.raised_point }
+  if has_root(text) { fail Mistake.root }
   plain = respelled(text)
   if plain.is_blank() { fail Mistake.empty }
   var input = scan.new(if may_be_named { without_name(plain) } else { plain })
@@ -61,6 +64,12 @@ fn has_raised_point(text: Str) -> Bool {
   (parts.size - 1).any_below(i => {
     parts[i].bytes.last() is some('0'..='9') and parts[i + 1].bytes.first() is some('0'..='9')
   })
+}
+
+// x^1/2 is far likelier to mean a square root than half of x. This goes by the text as it was
+// typed, since x¹/2 can't mean a root.
+fn has_root(text: Str) -> Bool {
+  text.replace("**", "^").replace("\u{a0}", " ").words().list().join("").contains("^1/")
 }
 
 // Turns the signs of a printed formula into those of a keyboard.
@@ -157,10 +166,19 @@ fn read_base(edit input: Scanner) -> Polynomial fails Mistake {
 
   next = input.skip_to_token() else fail Mistake.unfinished
   whole: Text = input.eat_while(digits)
-  decimals = if input.eat(".") { input.eat_while(digits) } else { "" }
+  has_point = input.eat(".")
+  decimals: Text = if has_point { input.eat_while(digits) } else { "" }
+  if has_point and starts_with_recurring_figures(input.rest) { fail Mistake.recurring }
   units = Integer.parse_decimal(whole + decimals)
     else fail if next == ',' { Mistake.comma } else { Mistake.unreadable }
   within_limits(Polynomial.constant(Fraction.decimal(units, decimals.size)))
+}
+
+// 0.1(6) is a sixth to many visitors, and not 0.1 times 6.
+fn starts_with_recurring_figures(rest: Str) -> Bool {
+  inside = rest.strip_prefix("(") else return false
+  end = inside.bytes.skip(0, digits)
+  end > 0 and inside.bytes.get(end) == ')'
 }
 
 fn within_limits(take polynomial: Polynomial) -> Polynomial {

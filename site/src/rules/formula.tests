@@ -137,6 +137,11 @@ test "each mistake gets its own advice" {
   expect read_polynomial("x^1.5") fails Mistake.bad_power
   expect read_polynomial("2^x") fails Mistake.bad_power
   expect read_polynomial("x^2^3") fails Mistake.bad_power
+  expect read_polynomial("x^1/2") fails Mistake.root
+  expect read_number("0.(3)") fails Mistake.recurring
+  expect read_number("0.()") fails Mistake.unreadable
+  expect read_number("0.(3") fails Mistake.unmatched
+  expect read_number("0.") == Fraction.of(0)
   expect read_polynomial("1/x") fails Mistake.divides_by_x
   expect read_polynomial("x/(1 - 1)") fails Mistake.divides_by_zero
   expect read_polynomial("x^8") fails Mistake.degree_too_high
