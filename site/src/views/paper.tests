@@ -7,6 +7,9 @@ with test_tabs
 
 const halved = "Half of their range is kept for negative numbers, since the result goes below zero"
 
+const halved_by_drift =
+  "Half of their range is kept for negative numbers, since drift takes the result below zero"
+
 // Each line on the paper, with its four cells.
 fn printout(tab: BrowserTab) -> List<Text> {
   columns = [
@@ -140,11 +143,16 @@ test "the verdict says why a range is halved, before the negative row is printed
       + " {halved} at x = 100."
 }
 
-test "a result that goes below zero only by drift is the reason too" {
+test "a result that goes below zero only by drift is said to" {
   tab = open_page()
   enter_series(tab, "x^2", "-8", "0.13")
   set_wheels(tab, 4, 2, 0)
-  expect verdict(tab).ends_with("which hold only −50.00 to 49.99. {halved} at x = −1.89.")
+  expect verdict(tab).ends_with("which hold only −50.00 to 49.99. {halved_by_drift} at x = −1.89.")
+
+  // The exact value there is 0, which isn't below zero either.
+  enter_series(tab, "x^2 - 5x + 6", "0", "1/3")
+  set_wheels(tab, 2, 1, 0)
+  expect verdict(tab).ends_with("{halved_by_drift} at x = 2.")
 }
 
 test "an overflow of the whole range needs no reason, even at the last row" {
