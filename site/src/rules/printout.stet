@@ -138,11 +138,16 @@ fn note_on(row: Row) -> Text {
   }
 }
 
+// The result is said to go below zero just where the polynomial does. Otherwise drift is blamed.
 spec fn ends_with_reason(text: [u8], tabulation: Tabulation) -> Bool {
   any n: Size, x: Text {
     tabulation.first_goes_negative_at(n)
       and is_x(x, tabulation.settings.series, n)
-      and text.ends_with(" goes below zero at x = " + x + ".")
+      and if tabulation.settings.series.value_top(n) < 0 {
+        text.ends_with(" since the result goes below zero at x = " + x + ".")
+      } else {
+        text.ends_with(" since drift takes the result below zero at x = " + x + ".")
+      }
   }
 }
 
