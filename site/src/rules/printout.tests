@@ -26,7 +26,7 @@ test "the advice on a drift works when it's followed, and is withheld only at a 
   power = each(1, 2, 3)
   divisor = each(-24, -6, 3, 6, 7, 8, 12, 14, 24, 60)
   places: Size = each(0, 1)
-  polynomial = "x^{power}/{divisor}"
+  polynomial = "x^({power})/{divisor}"
   cramped = table_of(polynomial, places + 1, places)
   x = cramped.rows.find_where(row => row.mark != :sound) else return
   is_mended = table_of(polynomial, 20, places).rows[..=x].all(row => row.mark == :sound)
