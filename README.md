@@ -92,8 +92,9 @@ Where the brief is silent, the page does this:
   reads a top digit of 5 or more as a minus, and any other column has its whole range. So one negative
   row halves the result's range, as it would on real wheels.
 - When the verdict reports an overflow of such a result, it ends by saying where the result goes below
-  zero. That's the first row whose running total is negative, even if only by drift, and even if it
-  isn't printed yet. Its x is written as the paper writes it.
+  zero. That's the first row whose running total is negative, even if it isn't printed yet. Its x is
+  written as the paper writes it. If the exact value there isn't negative, the verdict says that "drift
+  takes the result below zero".
 - The top wheel's flag gets its carry like any other, but there's no wheel above for it to turn.
 - The number under a column is shortened if it has more than 12 characters. It keeps its sign, at least
   its first three significant figures, and its size, by the point or by a power of ten: `0.00999…` or
@@ -145,7 +146,7 @@ proved code the present table, and shows the answer.
 
    The verdict is proved to count every marked row that's been printed. If the first of them is an
    overflow, and the range is halved, it ends with the x at which the running total first goes below
-   zero. See `verdict_on`.
+   zero, and blames drift just when the polynomial isn't negative there. See `verdict_on`.
 
    The engine's own warning is proved to be the mark of the number on the result wheels. While those are
    being added to, it stays that of the last row. See `row_on_wheels`.

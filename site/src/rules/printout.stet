@@ -230,7 +230,9 @@ fn reason_for_range(tabulation: Tabulation) -> Text {
   n = tabulation.first_negative_row() else return ""
   series = tabulation.settings.series
   x = written_x(series, n, places_of_x(series))
-  " Half of their range is kept for negative numbers, since the result goes below zero at x = {x}."
+  is_negative = tabulation.rows[n].exact.numerator.sign() < 0
+  cause = if is_negative { "the result goes" } else { "drift takes the result" }
+  " Half of their range is kept for negative numbers, since {cause} below zero at x = {x}."
 }
 
 expect split_at_error("0.2799", "0.2801") == ("0.2", "799")
