@@ -72,3 +72,8 @@ None of these breaks a rule in README.md. They're numbered on from the six above
 9. **A copied number may not survive a spreadsheet,** a gap that README.md names. Spreadsheets commonly
    keep 15 figures, where Full size copies 31, and take an x of `1/3` for a date. The page gives no
    warning. This wasn't seen here, so try it in the club's spreadsheet before making a handout.
+
+## What the owner decided
+
+Points 3 to 8 have been mended, and README.md has their rules. Two parts of them stay: `2 ·5` is still 10,
+and undo doesn't bring back a polynomial that an example replaced. Points 1, 2 and 9 stay as they are.
