@@ -155,7 +155,7 @@ proved code the present table, and shows the answer.
    the worksheet. For all four, it's proved that the sign is kept, that the figures are cut and not
    rounded, with "…" just when more follow, and that the point or exponent is right. It's also proved that
    no number is cut to nothing but zeros. One that would be keeps at least three significant figures, as
-   does any under a column or on a chart. See `brief`, `engraved` and `shortened` in figures.stet.
+   does any under a column or on the curve. See `brief`, `engraved` and `shortened` in figures.stet.
 
    Under a column, the number is the one on the wheels, which isn't the true difference if that has lost
    its top digits. These are only tested: writing the exponent in raised digits, leaving out the spaces
@@ -205,8 +205,8 @@ The rest is only tested:
 - **Remembering a table.** Random edits and moves are compared with a model of the rule, and a fifth claim
   checks that none is remembered once the crank has moved.
 - **The other words:** the polynomial in the paper's heading, the commentary, the copy's message, the
-  worksheet's x and settings, and the rest of the verdict. That includes writing its "below zero" x as the paper
-  does, and leaving that sentence out of other verdicts.
+  worksheet's x and settings, and the rest of the verdict. That includes writing its "below zero" x as
+  the paper does, and leaving that sentence out of other verdicts.
 - **The other details:** the charts, the error chart's labels, where the underlining of wrong figures
   begins, that each column has its own number under it and clear of its neighbors, the dotted line for
   the point, and the crank's movement. The tests check which sound is chosen, but not how it sounds.
