@@ -1,5 +1,5 @@
 import test_tabs { BrowserTab, css, wait }
-import ./helpers { open_page, press, totals, wheels }
+import ./helpers { enter_series, open_page, press, set_wheels, totals, verdict, wheels }
 import ./rules/printout { Line, lines_of }
 import ./rules/series { series_of }
 import ./rules/tabulation { Settings, tabulate }
@@ -51,9 +51,13 @@ test "the motor runs until it's paused" {
 test "the page fits a phone, even with the largest engine" {
   tab = open_page()
   tab.resize(360, 740)
-  for example in ["Cubes", "Sines", "Full size"] {
+  for (example, skip) in [
+    ("Cubes", "Skip to the last row"),
+    ("Sines", "Skip to the first spoiled row"),
+    ("Full size", "Skip to the last row"),
+  ] {
     tab.click(example)
-    tab.click(css(".output > button"))
+    tab.click(skip)
     expect not tab.overflows_horizontally(css("html"))
     expect not tab.overflows_horizontally(css(".sheet"))
   }
@@ -111,12 +115,8 @@ fn expected_row(n: Int, parts: Int, unit: Int) -> Expected {
 // Cranks through a whole table, and returns the notes that it saw.
 fn watch_every_row(parts: Int, decimals: Int) -> List<Text> {
   tab = open_page()
-  tab.type("Polynomial", "x")
-  tab.type("First x", "-6")
-  tab.type("Step", "1/{parts}")
-  tab.type("Wheels per column", "{decimals + 1}")
-  tab.type("Wheels after the point", "{decimals}")
-  tab.type("Decimals printed", "1")
+  enter_series(tab, "x", "-6", "1/{parts}")
+  set_wheels(tab, decimals + 1, decimals, 1)
   tab.type("Speed", "7")
   rows = List.filled_by(101, n => expected_row(n, parts, Int(10).pow(decimals)))
   series = series_of("x", "-6", "1/{parts}")
@@ -127,7 +127,7 @@ fn watch_every_row(parts: Int, decimals: Int) -> List<Text> {
   }
 
   marked = rows.count(row => row.mark != "sound")
-  expect tab.texts(css(".verdict"))[0].starts_with("{marked} of 101 rows are marked.")
+  expect verdict(tab).starts_with("{marked} of 101 rows are marked.")
   rows.map(row => row.note)
 }
 

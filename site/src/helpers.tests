@@ -1,12 +1,20 @@
-// Ways to read the page back, as a visitor would.
+// Ways to work the page and read it back, as a visitor would.
 import big { Integer }
-import test_tabs { BrowserTab, css, open_tab, wait }
+import test_tabs { BrowserTab, css, open_blank_tab, open_tab, wait }
 import ./rules/fraction { Fraction }
 
 // A low frame rate keeps the tests quick.
 pub fn open_page() -> BrowserTab {
   tab = open_tab("/")
   tab.set_frame_rate(10)
+  tab
+}
+
+pub fn open_on_touch_screen(width: Int, height: Int) -> BrowserTab {
+  tab = open_blank_tab()
+  tab.add_touch_screen()
+  tab.resize(width, height)
+  tab.visit("/")
   tab
 }
 
@@ -41,6 +49,13 @@ pub fn sliders(tab: BrowserTab) -> Text {
 
 pub fn forecast(tab: BrowserTab) -> Text { tab.texts(css(".forecast")).join("") }
 
+pub fn verdict(tab: BrowserTab) -> Text { tab.texts(css(".verdict")).join("") }
+
+// Where the crank is just now, such as "Turn 3, click 5".
+pub fn position(tab: BrowserTab) -> Text {
+  tab.attribute(css(".dial"), "aria-valuetext") else panic("the dial gives no position")
+}
+
 // The digits on a column's wheels, from the top down.
 pub fn wheels(tab: BrowserTab, order: Int) -> Text {
   tab.texts(css(".column[data-order='{order}'] .reading")).reversed().join("")
@@ -53,6 +68,14 @@ pub fn totals(tab: BrowserTab) -> List<Text> { tab.texts(css(".total")) }
 pub fn press(tab: BrowserTab, label: Str, times: Int = 1) {
   for _ in 0..times { tab.click(label) }
   wait(20s)
+}
+
+// Goes to the last row from anywhere. The button stops at a spoiled row on the way, if there is
+// one.
+pub fn skip_to_end(tab: BrowserTab) {
+  if tab.is_visible("Skip to the first spoiled row") { tab.click("Skip to the first spoiled row") }
+  if tab.is_enabled("Skip to the last row") { tab.click("Skip to the last row") }
+  expect position(tab) == "Turn 100, click 0"
 }
 
 // Whether a visitor who reads the text learns the number's sign, size and first figures. With no

@@ -1,23 +1,22 @@
-import test_tabs { BrowserTab, css, wait }
-import ./helpers { open_page }
+import test_tabs { css, wait }
+import ./helpers { open_page, position }
 
 with test_tabs
-
-fn position(tab: BrowserTab) -> Text? {
-  wait(10s)
-  tab.attribute(css(".dial"), "aria-valuetext")
-}
 
 test "the arrow keys move by a click, or with Shift by a turn" {
   tab = open_page()
   tab.press("shift+right")
+  wait(10s)
   expect position(tab) == "Turn 1, click 0"
   tab.press("left")
+  wait(10s)
   expect position(tab) == "Turn 0, click 34"
   tab.press("shift+left")
+  wait(10s)
   expect position(tab) == "Turn 0, click 0"
   tab.press_in(css(".dial"), "right")
   tab.press_in(css(".dial"), "up")
+  wait(10s)
   expect position(tab) == "Turn 0, click 2"
   tab.press("0")
   tab.press("r")
@@ -29,6 +28,7 @@ test "fields and sliders keep their own keys" {
   tab.press_in("Polynomial", "right")
   tab.press_in("Speed", "right")
   tab.press_in("Wheels per column", "right")
+  wait(10s)
   expect position(tab) == "Turn 0, click 0"
   expect tab.value("Speed") == "3" and tab.value("Wheels per column") == "8"
 }
@@ -59,6 +59,7 @@ test "whatever scrolls sideways and takes the focus is scrolled by the arrows, a
     if tab.count(focused) == 0 or not tab.overflows_horizontally(focused) { continue }
     places = ["left", "right"].map(key => {
       tab.press(key)
+      wait(10s)
       expect position(tab) == "Turn 0, click 0"
       tab.bounding_box(contents).x
     })

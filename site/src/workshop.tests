@@ -1,16 +1,12 @@
 import random
 import test_tabs { BrowserTab, css, wait }
-import ./helpers { open_page, paste_over, press, sliders, switch_label, wheels }
+import ./helpers { open_page, paste_over, position, press, sliders, switch_label, wheels }
 
 with test_tabs
 
 // The paper's heading and printed values, and where the crank is.
 fn bench(tab: BrowserTab) -> Text {
   "{tab.texts(css(".paper h2 i")).join("")}: {tab.texts(css(".printed")).join(" ")}. {position(tab)}"
-}
-
-fn position(tab: BrowserTab) -> Text {
-  tab.attribute(css(".dial"), "aria-valuetext") else panic("the dial gives no position")
 }
 
 fn append(tab: BrowserTab, field: Str, key: Str) {

@@ -1,6 +1,7 @@
-import test_tabs { BrowserTab, css, wait }
+import test_tabs { css, wait }
 import ../helpers {
-  enter_series, forecast, open_page, paste_over, press, set_wheels, sliders, switch_label, wheels,
+  enter_series, forecast, open_page, paste_over, position, press, set_wheels, sliders, switch_label,
+  verdict, wheels,
 }
 
 with test_tabs
@@ -32,7 +33,7 @@ test "the forecast agrees with the paper in every example, wherever the crank is
     expect forecast(tab) == said and tab.texts(css(".paper .x")).last() == x
     tab.click("Skip to the last row")
     expect forecast(tab) == said
-    expect tab.texts(css(".verdict"))[0].starts_with("{marked} of 101 rows are marked. At x = {x},")
+    expect verdict(tab).starts_with("{marked} of 101 rows are marked. At x = {x},")
   }
 
   for example in ["Cubes", "Primes", "Long carry", "Full size"] {
@@ -78,8 +79,6 @@ test "the forecast writes a ratio as the paper does, and keeps to the table whil
   tab.type("First x", "?")
   expect forecast(tab) == said
 }
-
-fn position(tab: BrowserTab) -> Text? { tab.attribute(css(".dial"), "aria-valuetext") }
 
 test "the switch starts off, and then the wheels follow the decimals printed up to 30" {
   tab = open_page()

@@ -1,5 +1,5 @@
 import test_tabs { BrowserTab, css, wait }
-import ../helpers { enter_series, open_page, press, set_wheels, wheels }
+import ../helpers { enter_series, open_page, press, set_wheels, skip_to_end, wheels }
 import ../rules/examples { Example }
 
 with test_tabs
@@ -103,7 +103,7 @@ test "at 1280 × 800, the commentary is in view with the crank and the forecast 
     expect_in_view(tab)
     press(tab, "Forward a click", times: 8)
     expect_in_view(tab)
-    while tab.is_enabled(css(".output > button")) { tab.click(css(".output > button")) }
+    skip_to_end(tab)
     press(tab, "Back a turn")
     press(tab, "Forward a click")
     expect_in_view(tab)

@@ -1,5 +1,5 @@
 import test_tabs { BrowserTab, css }
-import ../helpers { enter_series, open_page, reads_as, set_wheels }
+import ../helpers { enter_series, open_page, reads_as, set_wheels, skip_to_end }
 import ../rules/series { series_of }
 
 with test_tabs
@@ -70,8 +70,7 @@ test "the curve's scale reaches a printed value that has drifted past it" {
   tab = open_page()
   enter_series(tab, "x", "0", "-2/3")
   set_wheels(tab, 4, 1, 1)
-  tab.click("Skip to the first spoiled row")
-  tab.click("Skip to the last row")
+  skip_to_end(tab)
 
   // A hundred steps of −0.7 make −70, where the curve ends at −66.66….
   expect tab.texts(css(".scale"))[..2] == ["0", "−70"] and last_dot(tab) == "182.0"

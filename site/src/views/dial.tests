@@ -1,6 +1,6 @@
 import math { tau }
-import test_tabs { BrowserTab, css, open_blank_tab, role, wait }
-import ../helpers { open_page, totals }
+import test_tabs { BrowserTab, css, wait }
+import ../helpers { open_on_touch_screen, open_page, position, totals }
 
 with test_tabs
 
@@ -16,8 +16,6 @@ fn sweep(tab: BrowserTab, turns: [F64]) {
     tab.point_at(css(".dial"), x, y)
   }
 }
-
-fn position(tab: BrowserTab) -> Text? { tab.attribute(css(".dial"), "aria-valuetext") }
 
 test "dragging clockwise adds, and dragging back undoes it" {
   tab = open_page()
@@ -45,9 +43,7 @@ test "taking hold of the crank stops the motor" {
 }
 
 test "a touch that's interrupted leaves the crank on a whole click" {
-  tab = open_blank_tab()
-  tab.add_touch_screen()
-  tab.visit("/")
+  tab = open_on_touch_screen(1280, 800)
   (from, to) = (spot(tab, 0.0), spot(tab, 0.25))
   tab.finger_down(css(".dial"), from.0, from.1)
   tab.finger_move(css(".dial"), to.0, to.1)

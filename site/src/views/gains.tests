@@ -1,5 +1,7 @@
-import test_tabs { BrowserTab, css, open_blank_tab, role, wait }
-import ../helpers { enter_series, open_page, paste_over, set_wheels, switch_label }
+import test_tabs { BrowserTab, css, role, wait }
+import ../helpers {
+  enter_series, open_on_touch_screen, open_page, paste_over, position, set_wheels, switch_label,
+}
 
 with test_tabs
 
@@ -74,20 +76,15 @@ test "a count is spelled out for the pointer and the keys, which leave the crank
 
   tab.press("right")
   expect tip(tab).starts_with("With 6 wheels")
-  expect tab.attribute(css(".dial"), "aria-valuetext") == "Turn 0, click 0"
+  expect position(tab) == "Turn 0, click 0"
 }
 
 test "on a phone, every count is written out clear of its neighbors" {
-  tab = open_blank_tab()
-  tab.add_touch_screen()
-  tab.resize(320, 700)
-  tab.visit("/")
+  tab = open_on_touch_screen(320, 700)
 
   // Any wheels after the point round this up to a half, which the printer rounds up again.
   paste_over(tab, "Polynomial", "1/2 - 1/10^35")
   expect counts(tab) == [0] + List.filled(30, 101)
   expect not tab.overflows_horizontally(css("html"))
-  for position in 0..31 {
-    expect not tab.overflows_horizontally(css("#gain-{position}"))
-  }
+  for n in 0..31 { expect not tab.overflows_horizontally(css("#gain-{n}")) }
 }

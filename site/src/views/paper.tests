@@ -1,7 +1,10 @@
 import tasks
-import test_tabs { BrowserTab, css, open_blank_tab, wait }
+import test_tabs { BrowserTab, css, wait }
 import ../copier { Copier }
-import ../helpers { enter_series, open_page, paste_over, press, set_wheels, sliders }
+import ../helpers {
+  enter_series, open_on_touch_screen, open_page, paste_over, position, press, set_wheels,
+  skip_to_end, sliders, verdict,
+}
 
 with test_tabs
 
@@ -18,8 +21,6 @@ fn printout(tab: BrowserTab) -> List<Text> {
   ]
   List.filled_by(columns[0].size, n => columns.map(cells => cells[n]).join(" | "))
 }
-
-fn verdict(tab: BrowserTab) -> Text { tab.texts(css(".verdict")).join("") }
 
 test "a row is printed at the end of a turn, and taken back with it" {
   tab = open_page()
@@ -63,12 +64,6 @@ test "a drift is marked from its first false figure" {
   expect verdict(tab).contains(" gave 1.4 in place of 1.3. ")
 }
 
-fn last_verdict(tab: BrowserTab) -> Text {
-  if tab.is_visible("Skip to the first spoiled row") { tab.click("Skip to the first spoiled row") }
-  if not tab.is_disabled("Skip to the last row") { tab.click("Skip to the last row") }
-  verdict(tab)
-}
-
 const no_remedy = "More wheels after the point can’t put off the first spoiled row."
 const remedy = "More wheels after the point hold that off."
 
@@ -76,25 +71,30 @@ test "more wheels after the point aren't advised where one would overflow every 
   tab = open_page()
   tab.click("Full size")
   paste_over(tab, "Polynomial", "8x^7/9")
-  expect last_verdict(tab).contains(" At x = 20051, ") and verdict(tab).ends_with(no_remedy)
+  skip_to_end(tab)
+  expect verdict(tab).contains(" At x = 20051, ") and verdict(tab).ends_with(no_remedy)
 }
 
 test "more wheels after the point are advised until there are none to add" {
   tab = open_page()
   tab.click("Circle areas")
-  expect last_verdict(tab).ends_with(remedy)
+  skip_to_end(tab)
+  expect verdict(tab).ends_with(remedy)
   enter_series(tab, "x/3", "0", "0.01")
   set_wheels(tab, 31, 29, 29)
-  expect last_verdict(tab).ends_with(remedy)
+  skip_to_end(tab)
+  expect verdict(tab).ends_with(remedy)
   set_wheels(tab, 31, 30, 30)
-  expect last_verdict(tab).contains(" At x = 0.02, ") and verdict(tab).ends_with(no_remedy)
+  skip_to_end(tab)
+  expect verdict(tab).contains(" At x = 0.02, ") and verdict(tab).ends_with(no_remedy)
 }
 
 test "more wheels after the point aren't advised where they'd spoil an earlier row" {
   tab = open_page()
   enter_series(tab, "7x/12", "0", "1")
   set_wheels(tab, 7, 1, 0)
-  expect last_verdict(tab).contains(" At x = 11, ") and verdict(tab).ends_with(no_remedy)
+  skip_to_end(tab)
+  expect verdict(tab).contains(" At x = 11, ") and verdict(tab).ends_with(no_remedy)
   set_wheels(tab, 7, 2, 0)
   expect verdict(tab).contains(" At x = 6, ")
     and verdict(tab).ends_with("so more wheels may not mend it.")
@@ -158,8 +158,7 @@ test "a result that goes below zero only by drift is said to" {
 test "an overflow of the whole range needs no reason, even at the last row" {
   tab = open_page()
   tab.click("Overflow")
-  tab.click("Skip to the first spoiled row")
-  tab.click("Skip to the last row")
+  skip_to_end(tab)
   expect verdict(tab).starts_with("97 of 101 ")
     and verdict(tab).ends_with("which hold only 0 to 999.")
 }
@@ -249,7 +248,7 @@ test "a turn under way adds no row to the copy, and an unreadable field changes 
   press(tab, "Forward a click", times: 5)
   cubes: List<Text> = ["A table of x³", "1\t1", "2\t8", "3\t27", "4\t64"]
   expect copy_lines(tab) == cubes and message(tab) == "Copied 4 rows."
-  expect tab.attribute(css(".dial"), "aria-valuetext") == "Turn 3, click 5"
+  expect position(tab) == "Turn 3, click 5"
   expect sliders(tab) == "7, 0, 0"
   paste_over(tab, "Polynomial", "x^")
   expect message(tab) == "Copied 4 rows." and copy_lines(tab) == cubes
@@ -311,8 +310,7 @@ test "the copy marks as many rows as the verdict counts" {
     each(("Overflow", 97, "128\t384\toverflow"), ("Sines", 76, "1.00\t0.83333\tdrift ↓"))
   tab = open_page()
   tab.click(example)
-  tab.click("Skip to the first spoiled row")
-  tab.click("Skip to the last row")
+  skip_to_end(tab)
   copied = copy_lines(tab)
   expect verdict(tab).starts_with("{marked} of 101 ") and copied.last() == last
   expect copied.count(line => line.split('\t').list().size == 3) == marked
@@ -380,17 +378,14 @@ test "Tab reaches the button, and Enter or Space copies without cranking" {
   tab.press(key)
   wait(5s)
   expect tab.copied() == "A table of x³\n1\t1\n" and message(tab) == "Copied 1 row."
-  expect tab.attribute(css(".dial"), "aria-valuetext") == "Turn 0, click 0"
+  expect position(tab) == "Turn 0, click 0"
   tab.press("shift+right")
   wait(10s)
   expect message(tab) == "" and tab.is_focused("Copy the table")
 }
 
 test "a tap copies on a phone, though the paper wraps its numbers there" {
-  tab = open_blank_tab()
-  tab.add_touch_screen()
-  tab.resize(320, 740)
-  tab.visit("/")
+  tab = open_on_touch_screen(320, 740)
   tab.tap("Full size")
   tab.tap("Copy the table")
   expect tab.copied() == "A table of x⁷\n20000\t128{"0".repeat(28)}\n"
