@@ -49,6 +49,15 @@ pub fn sliders(tab: BrowserTab) -> Text {
 
 pub fn forecast(tab: BrowserTab) -> Text { tab.texts(css(".forecast")).join("") }
 
+// Each line on the paper, with its four cells.
+pub fn printout(tab: BrowserTab) -> List<Text> {
+  columns = [
+    tab.texts(css(".paper .x")), tab.texts(css(".printed")), tab.texts(css(".exact")),
+    tab.texts(css(".note")),
+  ]
+  List.filled_by(columns[0].size, n => columns.map(cells => cells[n]).join(" | "))
+}
+
 pub fn verdict(tab: BrowserTab) -> Text { tab.texts(css(".verdict")).join("") }
 
 // Where the crank is just now, such as "Turn 3, click 5".
@@ -70,8 +79,7 @@ pub fn press(tab: BrowserTab, label: Str, times: Int = 1) {
   wait(20s)
 }
 
-// Goes to the last row from anywhere. The button stops at a spoiled row on the way, if there is
-// one.
+// Goes to the last row from anywhere. The button stops on the way at the first spoiled row.
 pub fn skip_to_end(tab: BrowserTab) {
   if tab.is_visible("Skip to the first spoiled row") { tab.click("Skip to the first spoiled row") }
   if tab.is_enabled("Skip to the last row") { tab.click("Skip to the last row") }
