@@ -1,7 +1,7 @@
 import test_tabs { BrowserTab, css, wait }
 import ./helpers { enter_series, open_page, press, set_wheels, totals, verdict, wheels }
 import ./rules/printout { Line, lines_of }
-import ./rules/series { series_of }
+import ./rules/samples { series_of }
 import ./rules/tabulation { Settings, tabulate }
 
 with test_tabs

@@ -1,4 +1,5 @@
-import ./series { Series, series_of }
+import ./samples { Divisor, Small, series_of }
+import ./series { Series }
 import ./tabulation { Settings, tabulate }
 
 fn best_for(polynomial: Str, start: Str, step: Str, places: Size) -> (Int, Int, Bool) {
@@ -23,7 +24,7 @@ test best_for {
   "1/3", "0", "1", 30                   => (31, 30, true)
 }
 
-// The ticket's words, tried on the engine itself for every choice.
+// Finds the best wheels as README.md defines them, by trying every choice on the engine itself.
 fn best_by_cranking(series: Series, places: Size, turns: Size) -> Choice {
   var choices = List<(Int, Int, Int)>()
   for wheels in 1..=31 {
@@ -60,8 +61,6 @@ test "the best is the one that's found by cranking every choice, in awkward tabl
   expect_best(polynomial, start, step, each(0, 1))
 }
 
-type Small = Int where -9 <= it <= 9
-type Divisor = Int where 1 <= it <= 12
 type Places = Int where 0 <= it <= 30
 
 test "it's also the one that's found by cranking in generated tables" (

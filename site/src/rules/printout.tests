@@ -1,10 +1,10 @@
-import ./series { series_of }
+import ./samples { series_of }
 import ./tabulation { Settings, tabulate }
 
 const promise = "More wheels after the point hold that off."
 const no_promise = "More wheels after the point can’t put off the first spoiled row."
 
-fn table_of(polynomial: Str, decimals: Size, places: Size) -> Tabulation {
+fn on_31_wheels(polynomial: Str, decimals: Size, places: Size) -> Tabulation {
   tabulate(Settings { series: series_of(polynomial, "0", "1"), wheels: 31, decimals, places }, 12)
 }
 
@@ -16,7 +16,7 @@ fn verdict(tabulation: Tabulation, printed: Size = 13) -> Text {
 test "more wheels aren't promised to mend a tie that they never reach" {
   // At x = 9 it's 13.5, and the wheels hold 13.4999… however many there are.
   for decimals in [2, 8, 28] {
-    said = verdict(table_of("x^2/6", decimals, 0))
+    said = verdict(on_31_wheels("x^2/6", decimals, 0))
     expect said.contains("At x = 9, rounding in the setup gave 13 in place of 14.")
     expect not said.contains(promise) and said.ends_with("so more wheels may not mend it.")
   }
@@ -27,9 +27,9 @@ test "the advice on a drift works when it's followed, and is withheld only at a 
   divisor = each(-24, -6, 3, 6, 7, 8, 12, 14, 24, 60)
   places: Size = each(0, 1)
   polynomial = "x^({power})/{divisor}"
-  cramped = table_of(polynomial, places + 1, places)
+  cramped = on_31_wheels(polynomial, places + 1, places)
   x = cramped.rows.find_where(row => row.mark != :sound) else return
-  is_mended = table_of(polynomial, 20, places).rows[..=x].all(row => row.mark == :sound)
+  is_mended = on_31_wheels(polynomial, 20, places).rows[..=x].all(row => row.mark == :sound)
   if verdict(cramped).contains(promise) {
     expect is_mended
   } else if verdict(cramped).contains(no_promise) {
@@ -45,7 +45,7 @@ test "more wheels are advised just when cranking with them gets further" {
   constant = each("0", "10^27", "6*10^28", "10^29")
   (decimals, places): (Size, Size) = each((0, 0), (1, 0), (1, 1), (29, 29), (30, 30))
   formula = "{polynomial} + {constant}"
-  cramped = table_of(formula, decimals, places)
+  cramped = on_31_wheels(formula, decimals, places)
   n = cramped.rows.find_where(row => row.mark != :sound) else return
   said = verdict(cramped)
   if cramped.rows[n].mark == :overflowed or cramped.rows[n].exact.is_tie(places) {
@@ -54,7 +54,7 @@ test "more wheels are advised just when cranking with them gets further" {
   }
 
   gets_further = (30 - decimals).any_below(more => {
-    table_of(formula, decimals + 1 + more, places).rows[..=n].all(row => row.mark == :sound)
+    on_31_wheels(formula, decimals + 1 + more, places).rows[..=n].all(row => row.mark == :sound)
   })
 
   expect said.ends_with(if gets_further { promise } else { no_promise })

@@ -1,13 +1,5 @@
 import ./figures
-import ./formula
-
-pub fn series_of(polynomial: Str, start: Str, step: Str) -> Series {
-  Series {
-    polynomial: formula.read_polynomial(polynomial),
-    start: formula.read_number(start),
-    step: formula.read_number(step),
-  }
-}
+import ./samples { series_of }
 
 fn starting(series: Series) -> List<Text> { series.starting_differences().map(figures.ratio) }
 

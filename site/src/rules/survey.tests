@@ -1,4 +1,4 @@
-import ./series { series_of }
+import ./samples { Divisor, Small, series_of }
 import ./tabulation { Settings, tabulate }
 
 fn survey_of(polynomial: Str, start: Str, step: Str, places: Size) -> Survey {
@@ -35,8 +35,6 @@ test "a result that goes below zero only by drift has half the range" {
   expect survey_of("x^2", "-8", "0.13", 0).trials[2..=4].map(trial => trial.wheels) == [5, 5, 6]
 }
 
-type Small = Int where -9 <= it <= 9
-type Divisor = Int where 1 <= it <= 12
 type Few = Int where 0 <= it <= 4
 
 test "a trial agrees with the engine, at every degree" (

@@ -1,6 +1,6 @@
 import test_tabs { BrowserTab, css }
 import ../helpers { enter_series, open_page, reads_as, set_wheels, skip_to_end }
-import ../rules/series { series_of }
+import ../rules/samples { series_of }
 
 with test_tabs
 

@@ -2,7 +2,7 @@ import test_tabs { BoundingBox, css }
 import ../helpers { enter_series, open_page, press, reads_as, set_wheels, totals, wheels }
 import ../rules/figures
 import ../rules/fraction { Fraction }
-import ../rules/series { series_of }
+import ../rules/samples { series_of }
 import ../rules/tabulation { Settings, tabulate }
 
 with test_tabs
