@@ -23,6 +23,14 @@ test "the arrow keys move by a click, or with Shift by a turn" {
   expect tab.is_visible("Pause")
 }
 
+test "on the crank, the up arrow goes forward a click and the down arrow goes back" {
+  tab = open_page()
+  tab.focus("Crank")
+  for key in ["up", "up", "up", "down"] { tab.press(key) }
+  wait(10s)
+  expect position(tab) == "Turn 0, click 2"
+}
+
 test "fields and sliders keep their own keys" {
   tab = open_page()
   tab.press_in("Polynomial", "right")

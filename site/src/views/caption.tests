@@ -36,6 +36,18 @@ test "a long carry is counted one flag at a time" {
   expect counts(tab) == ["0", "0", "0"]
 }
 
+test "the count reads as a sum, and a half with nothing to add says so" {
+  set_time_limit(120s)
+  tab = open_page()
+  tab.click("Long carry")
+  press(tab, "Forward a turn", times: 2)
+  press(tab, "Forward a click", times: 9)
+  expect tab.texts(css(".tally")) == ["1 flag raised = 0 carried + 1 still up"]
+  press(tab, "Forward a click", times: 9)
+  expect tab.texts(css(".tally")) == ["7 flags raised = 7 carried + 0 still up"]
+  expect said(tab) == "Adding With so few columns, there’s nothing to add in this half of the turn."
+}
+
 test "a flag is named by its wheel's place value, on either side of the point" {
   set_time_limit(120s)
   tab = open_page()

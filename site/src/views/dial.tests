@@ -53,6 +53,23 @@ test "a touch that's interrupted leaves the crank on a whole click" {
   expect tab.attribute(css(".crank"), "transform") == "rotate(92.6)"
 }
 
+test "of two fingers on the crank, only the later one turns it" {
+  tab = open_on_touch_screen(1280, 800)
+  dial = css(".dial")
+  (top, right, bottom, left) = (spot(tab, 0.0), spot(tab, 0.25), spot(tab, 0.5), spot(tab, 0.75))
+  tab.finger_down(dial, top.0, top.1, finger: 1)
+  tab.finger_down(dial, bottom.0, bottom.1, finger: 2)
+  tab.finger_move(dial, right.0, right.1, finger: 1)
+  wait(1s)
+  expect position(tab) == "Turn 0, click 0"
+  expect tab.attribute(css(".crank"), "transform") == "rotate(0.0)"
+  tab.finger_move(dial, left.0, left.1, finger: 2)
+  tab.finger_up(finger: 1)
+  tab.finger_up(finger: 2)
+  wait(1s)
+  expect position(tab) == "Turn 0, click 9"
+}
+
 test "the fastest motor makes eight turns a second" {
   tab = open_page()
   expect tab.is_visible("4 s a turn")

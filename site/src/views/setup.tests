@@ -5,6 +5,25 @@ with test_tabs
 
 fn remark(tab: BrowserTab) -> Text { tab.texts(css("#remark")).join("") }
 
+fn pressed(tab: BrowserTab) -> List<Text> { tab.texts(css("[aria-pressed=true]")) }
+
+test "the page opens with the story of the cubes" {
+  expect remark(open_page())
+    == "Turn the crank, and 1, 8, 27 and 64 come out with no multiplying at all."
+}
+
+test "an example is pressed, and tells its story, just while the settings are its own" {
+  story = "Three wheels stop at 999, and the square of 32 is 1024."
+  tab = open_page()
+  tab.click("Overflow")
+  expect remark(tab) == story
+  tab.type("Wheels per column", "4")
+  expect remark(tab) == "The engine is set for x², which takes 3 columns."
+  expect pressed(tab).is_empty()
+  tab.type("Wheels per column", "3")
+  expect remark(tab) == story and pressed(tab) == ["Overflow"]
+}
+
 test "a typed polynomial gets its starting differences" {
   tab = open_page()
   tab.type("Polynomial", "(x + 1)(x + 2)")
@@ -60,7 +79,7 @@ test "a negative difference goes on the wheels as its complement" {
   tab.click("Thrown ball")
   expect totals(tab) == ["0.000", "4.851", "−0.098"] and wheels(tab, 2) == "9999902"
   expect tab.value("Step") == "0.1" and tab.value("Wheels after the point") == "3"
-  expect tab.texts(css("[aria-pressed=true]")) == ["Thrown ball"]
+  expect pressed(tab) == ["Thrown ball"]
   expect tab.texts(css(".place")) == ["×0.001", "×0.01", "×0.1", "×1", "×10", "×100", "×1000"]
 }
 
@@ -72,6 +91,27 @@ test "a half-typed field is explained, and the engine keeps its place" {
   expect tab.attribute("Step", "aria-invalid") == "true" and totals(tab)[0] == "8"
   tab.type("Step", "1/1")
   expect tab.count(css("[aria-invalid=true]")) == 0 and totals(tab)[0] == "8"
+}
+
+test "every unreadable field is marked, and the remark explains the first of them" {
+  tab = open_page()
+  tab.type("Step", "")
+  paste_over(tab, "First x", "x")
+  paste_over(tab, "Polynomial", "1/x")
+  for field in ["Polynomial", "First x", "Step"] {
+    expect tab.attribute(field, "aria-invalid") == "true"
+  }
+
+  expect remark(tab)
+    == "Polynomial: Dividing by x doesn’t give a polynomial."
+      + " Until that’s mended, the engine keeps its last table."
+  paste_over(tab, "Polynomial", "x^2")
+  expect remark(tab).starts_with("First x: This has to be a plain number, with no x.")
+  paste_over(tab, "First x", "1")
+  expect remark(tab).starts_with("Step: There’s nothing here yet.")
+  expect tab.is_visible("A table of x³")
+  tab.type("Step", "1")
+  expect tab.is_visible("A table of x²")
 }
 
 test "a new polynomial stops the motor and starts a new table" {

@@ -1,4 +1,4 @@
-// What the verdict under the paper says about a spoiled table.
+// What the verdict under the paper says.
 import test_tabs
 import ../helpers {
   enter_series, open_page, paste_over, printout, set_wheels, skip_to_end, verdict,
@@ -13,6 +13,10 @@ const halved = "Half of their range is kept for negative numbers, since the resu
 
 const halved_by_drift =
   "Half of their range is kept for negative numbers, since drift takes the result below zero"
+
+test "on opening, the verdict says where the first row comes from" {
+  expect verdict(open_page()) == "The first row is set by hand. The crank makes the rest."
+}
 
 test "more wheels after the point aren't advised where one would overflow every row" {
   tab = open_page()
@@ -45,6 +49,16 @@ test "more wheels after the point aren't advised where they'd spoil an earlier r
   set_wheels(tab, 7, 2, 0)
   expect verdict(tab).contains(" At x = 6, ")
     and verdict(tab).ends_with("so more wheels may not mend it.")
+}
+
+// Beside 10^29, one wheel after the point drifts at the same row, and two overflow.
+test "more wheels after the point are advised only if there's room for enough of them" {
+  (polynomial, advice) = each(("10^29 + x/7", no_remedy), ("10^28 + x/7", remedy))
+  tab = open_page()
+  enter_series(tab, polynomial, "0", "1")
+  set_wheels(tab, 31, 0, 0)
+  tab.click("Skip to the first spoiled row")
+  expect verdict(tab).contains(" At x = 4, ") and verdict(tab).ends_with(advice)
 }
 
 test "a table that goes negative overflows at half the range" {
