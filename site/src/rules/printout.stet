@@ -1,13 +1,11 @@
 // The rows of a table in words and figures, as they go on the paper.
-import big { Integer }
 import fields
 import ./column { capacity }
 import ./figures { is_in_decimals, is_ratio, is_shortened, numeral, read_back }
-import ./fraction { Fraction, is_nearest, power_of_ten }
+import ./fraction { Fraction, is_nearest }
 import ./proofs/arithmetic { multiple_plus, multiple_times }
 import ./row { Mark, Row }
 import ./series { Series }
-import ./survey { Survey, finer_wheels_help, no_finer_wheels_help }
 import ./tabulation { Tabulation }
 
 part proofs/printout
@@ -91,6 +89,13 @@ pub fn lines_of(tabulation: Tabulation) -> List<Line> {
   })
 }
 
+// A row's x, as the paper writes it.
+pub fn x_on_paper(series: Series, n: Size) -> Text {
+  claim is_x(result, series, n)
+
+  written_x(series, n, places_of_x(series))
+}
+
 // Each x gets as many decimals as the first two need, so that their points line up.
 fn places_of_x(series: Series) -> Size? { figures.shared_places([series.x(0), series.x(1)]) }
 
@@ -136,103 +141,6 @@ fn note_on(row: Row) -> Text {
     :drifted => if row.printed.compare(row.correct) < 0 { "drift ↓" } else { "drift ↑" }
     :sound => if row.exact.ends_within(row.places) { "exact" } else { "rounded" }
   }
-}
-
-// The result is said to go below zero just where the polynomial does. Otherwise drift is blamed.
-spec fn ends_with_reason(text: [u8], tabulation: Tabulation) -> Bool {
-  any n: Size, x: Text {
-    tabulation.first_goes_negative_at(n)
-      and is_x(x, tabulation.settings.series, n)
-      and if tabulation.settings.series.value_top(n) < 0 {
-        text.ends_with(" since the result goes below zero at x = " + x + ".")
-      } else {
-        text.ends_with(" since drift takes the result below zero at x = " + x + ".")
-      }
-  }
-}
-
-spec fn ends_with_advice(text: [u8], tabulation: Tabulation, n: Int) -> Bool {
-  (text.ends_with("More wheels after the point hold that off.")
-      and finer_wheels_help(tabulation, n))
-    or (text.ends_with("More wheels after the point can’t put off the first spoiled row.")
-      and no_finer_wheels_help(tabulation, n))
-}
-
-// A few sentences on the lines that have been printed so far.
-pub fn verdict_on(lines: [Line], tabulation: Tabulation, survey: Survey) -> Text {
-  // It never calls a spoiled table right, and it counts every spoiled line.
-  spec spoiled = lines.count(line => line.mark != :sound)
-  claim if spoiled > 0 { result.starts_with("{spoiled} of ") }
-
-  // An overflow of a signed result ends with the x at which that first goes below zero.
-  claim if lines.filter(line => line.mark != :sound).first()?.mark == Mark.overflowed
-      and tabulation.is_signed[0] {
-    ends_with_reason(result, tabulation)
-  }
-
-  // Except at a tie, it advises more wheels just when some that could really be set would help.
-  claim if lines.filter(line => line.mark != :sound).first() is some(line)
-      and line.mark == :drifted
-      and not tabulation.rows[line.number].exact.is_tie(tabulation.settings.places) {
-    ends_with_advice(result, tabulation, line.number)
-  }
-
-  marked = lines.filter(line => line.mark != :sound)
-  first = marked.first() else {
-    return if lines.size == 1 {
-      "The first row is set by hand. The crank makes the rest."
-    } else {
-      "All {lines.size} rows are right."
-    }
-  }
-
-  count = "{marked.size} of {lines.size.with_noun("row")} {if marked.size == 1 { "is" } else { "are" }} marked."
-  cause = if first.mark == :overflowed {
-    "the result ran out of wheels, which hold only {result_range(tabulation)}."
-      + reason_for_range(tabulation)
-  } else {
-    "rounding in the setup gave {first.right}{first.wrong} in place of {first.correct}."
-      + " {advice_on_drift(tabulation, first.number, survey)}"
-  }
-
-  "{count} At x = {first.x}, {cause}"
-}
-
-// Wheels that fall short of a tie, as 13.4999 does of 13.5, round the wrong way however near it.
-fn advice_on_drift(tabulation: Tabulation, n: Size, survey: Survey) -> Str {
-  row = tabulation.rows[n]
-  if row.exact.is_tie(row.places) {
-    "The exact value is a tie, which the least error can tip, so more wheels may not mend it."
-  } else if survey.can_put_off(tabulation, n) {
-    "More wheels after the point hold that off."
-  } else {
-    "More wheels after the point can’t put off the first spoiled row."
-  }
-}
-
-fn result_range(tabulation: Tabulation) -> Text {
-  settings = tabulation.settings
-  count = power_of_ten(settings.wheels)
-  lowest = if tabulation.is_signed[0] {
-    power_of_ten(settings.wheels - 1).mul_int(-5)
-  } else {
-    Integer.from_int(0)
-  }
-
-  highest = lowest.add(count).sub_int(1)
-  "{figures.fixed(lowest, settings.decimals)} to {figures.fixed(highest, settings.decimals)}"
-}
-
-// A sentence on why the range is halved, or nothing if it isn't.
-fn reason_for_range(tabulation: Tabulation) -> Text {
-  claim if tabulation.is_signed[0] { ends_with_reason(result, tabulation) } else { result == "" }
-
-  n = tabulation.first_negative_row() else return ""
-  series = tabulation.settings.series
-  x = written_x(series, n, places_of_x(series))
-  is_negative = tabulation.rows[n].exact.numerator.sign() < 0
-  cause = if is_negative { "the result goes" } else { "drift takes the result" }
-  " Half of their range is kept for negative numbers, since {cause} below zero at x = {x}."
 }
 
 expect split_at_error("0.2799", "0.2801") == ("0.2", "799")

@@ -3,8 +3,9 @@ import icons { Icon }
 import extra/data_table
 import ../copier { Copier }
 import ../rules/examples { turns_in_table }
-import ../rules/printout { Line, verdict_on }
+import ../rules/printout { Line }
 import ../rules/transcript { transcript_of }
+import ../rules/verdict { verdict_on }
 import ../workshop
 
 // A line with more figures than this is set in smaller type, so that it wraps less often.

@@ -1,3 +1,4 @@
+import ./printout { lines_of }
 import ./samples { series_of }
 import ./tabulation { Settings, tabulate }
 
