@@ -1,6 +1,6 @@
 // Says what the whole table will be like, and which wheels would do better.
 import ./choice { Choice }
-import ./printout { Line }
+import ./printout { Line, spoilage_in }
 
 // `lines` are all those of the paper that `wheels` will print, so the two can't disagree.
 pub fn forecast_of(lines: [Line], wheels: Int, best: Choice) -> Text {
@@ -23,8 +23,7 @@ pub fn forecast_of(lines: [Line], wheels: Int, best: Choice) -> Text {
     result.ends_with(" No choice of wheels prints them all right.")
   }
 
-  marked = lines.filter(line => line.mark != :sound)
-  first = marked.first() else {
+  spoilage = spoilage_in(lines) else {
     right = "These wheels will print all {lines.size} rows right."
     return if best.wheels < wheels { "{right} So would {name_of(best)}." } else { right }
   }
@@ -35,7 +34,7 @@ pub fn forecast_of(lines: [Line], wheels: Int, best: Choice) -> Text {
     "No choice of wheels prints them all right."
   }
 
-  "{marked.size} of {lines.size} rows will be marked, first at x = {first.x}. {remedy}"
+  "{spoilage.count} of {lines.size} rows will be marked, first at x = {spoilage.first.x}. {remedy}"
 }
 
 fn name_of(choice: Choice) -> Text {

@@ -89,6 +89,20 @@ pub fn lines_of(tabulation: Tabulation) -> List<Line> {
   })
 }
 
+// How many lines are marked, and the first that is.
+pub data Spoilage { count: Size, first: Line }
+
+pub fn spoilage_in(lines: [Line]) -> Spoilage? {
+  spec marked = lines.filter(line => line.mark != :sound)
+  claim (result is none) == marked.is_empty()
+  claim if result is some(spoilage) {
+    spoilage.count == marked.size and spoilage.first == marked[0]
+  }
+
+  first = try lines.first_where(line => line.mark != :sound)
+  Spoilage { count: lines.count(line => line.mark != :sound), first }
+}
+
 // A row's x, as the paper writes it.
 pub fn x_on_paper(series: Series, n: Size) -> Text {
   claim is_x(result, series, n)

@@ -2,7 +2,7 @@
 import big { Integer }
 import ./figures
 import ./fraction { power_of_ten }
-import ./printout { Line, is_x, x_on_paper }
+import ./printout { Line, is_x, spoilage_in, x_on_paper }
 import ./row { Mark }
 import ./survey { Survey, finer_wheels_help, no_finer_wheels_help }
 import ./tabulation { Tabulation }
@@ -27,8 +27,12 @@ spec fn ends_with_advice(text: [u8], tabulation: Tabulation, n: Int) -> Bool {
       and no_finer_wheels_help(tabulation, n))
 }
 
-// A few sentences on the lines that have been printed so far.
+// All three have to be about one table. `lines` are those of `tabulation` that have been printed so
+// far, and `survey` tells what other wheels would make of it.
 pub fn verdict_on(lines: [Line], tabulation: Tabulation, survey: Survey) -> Text {
+  require survey.is_about(tabulation), lines.size <= tabulation.rows.size
+  require every n, line in lines { line.number == n and line.mark == tabulation.rows[n].mark }
+
   // It never calls a spoiled table right, and it counts every spoiled line.
   spec spoiled = lines.count(line => line.mark != :sound)
   claim if spoiled > 0 { result.starts_with("{spoiled} of ") }
@@ -46,8 +50,7 @@ pub fn verdict_on(lines: [Line], tabulation: Tabulation, survey: Survey) -> Text
     ends_with_advice(result, tabulation, line.number)
   }
 
-  marked = lines.filter(line => line.mark != :sound)
-  first = marked.first() else {
+  spoilage = spoilage_in(lines) else {
     return if lines.size == 1 {
       "The first row is set by hand. The crank makes the rest."
     } else {
@@ -55,7 +58,8 @@ pub fn verdict_on(lines: [Line], tabulation: Tabulation, survey: Survey) -> Text
     }
   }
 
-  count = "{marked.size} of {lines.size.with_noun("row")} {if marked.size == 1 { "is" } else { "are" }} marked."
+  (count, first) = (spoilage.count, spoilage.first)
+  tally = "{count} of {lines.size.with_noun("row")} {if count == 1 { "is" } else { "are" }} marked."
   cause = if first.mark == :overflowed {
     "the result ran out of wheels, which hold only {result_range(tabulation)}."
       + reason_for_range(tabulation)
@@ -64,10 +68,15 @@ pub fn verdict_on(lines: [Line], tabulation: Tabulation, survey: Survey) -> Text
       + " {advice_on_drift(tabulation, first.number, survey)}"
   }
 
-  "{count} At x = {first.x}, {cause}"
+  "{tally} At x = {first.x}, {cause}"
 }
 
-// Wheels that fall short of a tie, as 13.4999 does of 13.5, round the wrong way however near it.
+// What to do about a drift in row `n`, which is the first that's marked. There are three answers.
+// - At a tie, nothing is promised. Wheels that fall short of it, as 13.4999 does of 13.5, round the
+//   wrong way however near they come.
+// - More wheels after the point are advised if some choice with them is right through that row.
+// - Otherwise they're said to be no use. There may be none left to add, or they may leave too few
+//   before the point, or spoil an earlier row.
 fn advice_on_drift(tabulation: Tabulation, n: Size, survey: Survey) -> Str {
   row = tabulation.rows[n]
   if row.exact.is_tie(row.places) {
@@ -99,6 +108,7 @@ fn reason_for_range(tabulation: Tabulation) -> Text {
   n = tabulation.first_negative_row() else return ""
   x = x_on_paper(tabulation.settings.series, n)
   is_negative = tabulation.rows[n].exact.numerator.sign() < 0
+  prove is_negative == (tabulation.settings.series.value_top(n) < 0)
   cause = if is_negative { "the result goes" } else { "drift takes the result" }
   " Half of their range is kept for negative numbers, since {cause} below zero at x = {x}."
 }

@@ -3,7 +3,7 @@ import icons { Icon }
 import extra/data_table
 import ../copier { Copier }
 import ../rules/examples { turns_in_table }
-import ../rules/printout { Line }
+import ../rules/printout { Line, spoilage_in }
 import ../rules/transcript { transcript_of }
 import ../rules/verdict { verdict_on }
 import ../workshop
@@ -18,7 +18,7 @@ const heading_start = "A table of "
 
 live polynomial = workshop.settings.series.polynomial.written()
 live lines: List<Line> = workshop.all_lines[..=workshop.turn]
-live first_marked = workshop.all_lines.find_where(line => line.mark != :sound)
+live first_marked = spoilage_in(workshop.all_lines)?.first.number
 
 pub view Paper() {
   live columns = [
