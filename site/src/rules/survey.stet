@@ -39,76 +39,6 @@ pub fn Survey.is_about(self, table: Tabulation) -> Bool {
     and table.rows.size == @turns + 1
 }
 
-pub spec fn has_overflow(table: Tabulation) -> Bool {
-  any row in table.rows { row.mark == :overflowed }
-}
-
-pub spec fn drifted_rows(table: Tabulation) -> Int { table.rows.count(row => row.mark == :drifted) }
-
-// Whatever its wheels, a table that's really cranked out is marked as its trial says.
-pub proof fn Survey.foretells(self, table: Tabulation) {
-  require @is_about(table)
-
-  spec trial = @trials[table.settings.decimals - @places]
-  claim has_overflow(table) == not trial.has_room_on(table.settings.wheels)
-  claim if not has_overflow(table) { drifted_rows(table) == trial.drifted }
-
-  overflows_as_worked_out(table)
-  if not has_overflow(table) { drifts_as_worked_out(table, table.rows.size) }
-}
-
-// Whether `other` is the same table with more wheels after the point.
-spec fn is_finer(other: Tabulation, table: Tabulation) -> Bool {
-  other.settings.series == table.settings.series
-    and other.settings.places == table.settings.places
-    and other.rows.size == table.rows.size
-    and other.settings.decimals > table.settings.decimals
-}
-
-spec fn is_right_through(table: Tabulation, n: Int) -> Bool {
-  every at, row in table.rows { at > n or row.mark == :sound }
-}
-
-// Whether the widest columns, with these wheels after the point, are right through row `n`.
-spec fn decimals_help(decimals: Int, table: Tabulation, n: Int) -> Bool {
-  every other: Tabulation {
-    if is_finer(other, table)
-        and other.settings.wheels == most_wheels
-        and other.settings.decimals == decimals {
-      is_right_through(other, n)
-    }
-  }
-}
-
-pub spec fn finer_wheels_help(table: Tabulation, n: Int) -> Bool {
-  any decimals in table.settings.decimals + 1..most_wheels { decimals_help(decimals, table, n) }
-}
-
-pub spec fn no_finer_wheels_help(table: Tabulation, n: Int) -> Bool {
-  every other: Tabulation { not (is_finer(other, table) and is_right_through(other, n)) }
-}
-
-// Whether some choice with more wheels after the point prints row `n` and every earlier one right.
-pub fn Survey.can_put_off(self, table: Tabulation, n: Size) -> Bool {
-  require @is_about(table), n < table.rows.size
-  claim if result { finer_wheels_help(table, n) } else { no_finer_wheels_help(table, n) }
-
-  prove every other: Tabulation {
-    if is_finer(other, table) { bears_out(self, other, n) }
-  } by {
-    if is_finer(other, table) { is_right_as_worked_out(self, other, n) }
-  }
-
-  for trial in @trials {
-    if trial.decimals > table.settings.decimals and trial.right_rows > n {
-      prove decimals_help(trial.decimals, table, n)
-      return true
-    }
-  }
-
-  false
-}
-
 pub fn Survey.new(series: Series, places: Size, turns: Size) -> Survey {
   require places < most_wheels
   claim result.series == series and result.places == places and result.turns == turns
@@ -253,4 +183,51 @@ fn wheels_to_hold(size: Integer, least: WheelCount) -> WheelCount? {
 fn size_on_wheels(total: Integer, is_signed: Bool) -> Integer {
   if not is_signed { return total }
   if total.sign() < 0 { total.mul_int(-2).sub_int(1) } else { total.mul_int(2) }
+}
+
+// The rest says what a survey tells of the tables that the engine really prints.
+
+pub spec fn has_overflow(table: Tabulation) -> Bool {
+  any row in table.rows { row.mark == :overflowed }
+}
+
+pub spec fn drifted_rows(table: Tabulation) -> Int { table.rows.count(row => row.mark == :drifted) }
+
+// Whatever its wheels, a table that's really cranked out is marked as its trial says.
+pub proof fn Survey.foretells(self, table: Tabulation) {
+  require @is_about(table)
+
+  spec trial = @trials[table.settings.decimals - @places]
+  claim has_overflow(table) == not trial.has_room_on(table.settings.wheels)
+  claim if not has_overflow(table) { drifted_rows(table) == trial.drifted }
+
+  overflows_as_worked_out(table)
+  if not has_overflow(table) { drifts_as_worked_out(table, table.rows.size) }
+}
+
+pub spec fn is_right_through(table: Tabulation, n: Int) -> Bool {
+  every at, row in table.rows { at > n or row.mark == :sound }
+}
+
+// No wheels stay right for longer than their trial says, and the widest columns do just as it says.
+pub spec fn bears_out(survey: Survey, table: Tabulation, n: Int) -> Bool {
+  require survey.is_about(table)
+
+  if survey.trials[table.settings.decimals - survey.places].right_rows <= n {
+    not is_right_through(table, n)
+  } else {
+    table.settings.wheels < most_wheels or is_right_through(table, n)
+  }
+}
+
+pub proof fn Survey.foretells_first_mark(self, table: Tabulation, n: Int) {
+  require @is_about(table), 0 <= n < table.rows.size
+  claim bears_out(self, table, n)
+
+  trial = @trials[table.settings.decimals - @places]
+  if trial.right_rows <= n {
+    row_is_right(table, trial.right_rows)
+  } else if table.settings.wheels == most_wheels {
+    prove every at in 0..=n { table.rows[at].mark == :sound } by { row_is_right(table, at) }
+  }
 }

@@ -1,10 +1,11 @@
 // The sentences under the paper, which say how many rows are spoiled, and why the first one is.
 import big { Integer }
 import ./figures
+import ./finer { can_put_off, finer_wheels_help, no_finer_wheels_help }
 import ./fraction { power_of_ten }
 import ./printout { Line, is_x, spoilage_in, x_on_paper }
 import ./row { Mark }
-import ./survey { Survey, finer_wheels_help, no_finer_wheels_help }
+import ./survey { Survey }
 import ./tabulation { Tabulation }
 
 // The result is said to go below zero just where the polynomial does. Otherwise drift is blamed.
@@ -81,7 +82,7 @@ fn advice_on_drift(tabulation: Tabulation, n: Size, survey: Survey) -> Str {
   row = tabulation.rows[n]
   if row.exact.is_tie(row.places) {
     "The exact value is a tie, which the least error can tip, so more wheels may not mend it."
-  } else if survey.can_put_off(tabulation, n) {
+  } else if can_put_off(survey, tabulation, n) {
     "More wheels after the point hold that off."
   } else {
     "More wheels after the point can’t put off the first spoiled row."

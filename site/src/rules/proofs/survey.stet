@@ -142,29 +142,6 @@ proof fn drifts_as_worked_out(table: Tabulation, count: Int) {
   }
 }
 
-// No wheels stay right for longer than their trial says, and the widest columns do just as it says.
-spec fn bears_out(survey: Survey, table: Tabulation, n: Int) -> Bool {
-  require survey.is_about(table)
-
-  if survey.trials[table.settings.decimals - survey.places].right_rows <= n {
-    not is_right_through(table, n)
-  } else {
-    table.settings.wheels < most_wheels or is_right_through(table, n)
-  }
-}
-
-proof fn is_right_as_worked_out(survey: Survey, table: Tabulation, n: Int) {
-  require survey.is_about(table), 0 <= n < table.rows.size
-  claim bears_out(survey, table, n)
-
-  trial = survey.trials[table.settings.decimals - survey.places]
-  if trial.right_rows <= n {
-    row_is_right(table, trial.right_rows)
-  } else if table.settings.wheels == most_wheels {
-    prove every at in 0..=n { table.rows[at].mark == :sound } by { row_is_right(table, at) }
-  }
-}
-
 proof fn row_is_right(table: Tabulation, n: Int) {
   spec settings = table.settings
   spec correct = correct_values(settings.series, settings.places, table.rows.size - 1)
