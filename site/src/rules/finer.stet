@@ -15,7 +15,7 @@ pub fn can_put_off(survey: Survey, table: Tabulation, n: Size) -> Bool {
   }
 
   for trial in survey.trials {
-    if trial.decimals > table.settings.decimals and trial.right_rows > n {
+    if trial.decimals > table.settings.decimals and trial.rows_before_mark > n {
       prove decimals_help(trial.decimals, table, n)
       return true
     }

@@ -14,8 +14,8 @@ part proofs/survey
 
 // `drifted` counts the rows that would drift with unlimited wheels before the point. `wheels` is
 // the fewest on which no row overflows, or none if a column can't have enough.
-// `right_rows` counts those before the first that's marked, on all the wheels that it can have.
-pub data Trial { decimals: Size, drifted: Size, wheels: WheelCount?, right_rows: Size }
+// `rows_before_mark` is how far 31 wheels get before a row is marked. Later rows may be right too.
+pub data Trial { decimals: Size, drifted: Size, wheels: WheelCount?, rows_before_mark: Size }
 
 // There's a trial for each number of wheels after the point, from the `places` printed upward.
 pub type Survey {
@@ -53,11 +53,12 @@ pub fn Survey.new(series: Series, places: Size, turns: Size) -> Survey {
     totals = result_totals(start, turns)
     prove values_of(totals) == running_totals(series, decimals, turns)
     drifts = find_drifts(totals, correct, unprinted)
+    sizes = sizes_on_wheels(totals)
     Trial {
       decimals,
       drifted: drifts.count(has_drifted => has_drifted),
-      wheels: fewest_wheels(totals, decimals),
-      right_rows: count_right_rows(totals, drifts),
+      wheels: fewest_wheels(sizes, decimals),
+      rows_before_mark: count_before_mark(sizes, drifts),
     }
   })
 
@@ -119,19 +120,19 @@ fn find_drifts(totals: [Integer], correct: [Integer], unprinted: Size) -> List<B
   drifts
 }
 
-fn count_right_rows(totals: [Integer], drifts: [Bool]) -> Size {
-  proved require drifts.size == totals.size
-  claim result <= totals.size
-  claim every n in 0..result { not drifts[n] and fits_widest(values_of(totals), n) }
-  claim if result < totals.size { drifts[result] or not fits_widest(values_of(totals), result) }
-
-  is_signed = goes_negative(totals)
-  range = power_of_ten(most_wheels)
-  for n, total in totals {
-    if drifts[n] or size_on_wheels(total, is_signed).compare(range) >= 0 { return n }
+// How much room each total needs. It fits some wheels just when its size is below their range.
+fn sizes_on_wheels(totals: [Integer]) -> List<Integer> {
+  claim result.size == totals.size
+  claim every n, size in result {
+    fits_widest(values_of(totals), n) == (size.value() < capacity(most_wheels))
   }
 
-  totals.size
+  claim every wheels: Int {
+    all_fit(values_of(totals), wheels) == are_in_range(result, wheels)
+  }
+
+  is_signed = goes_negative(totals)
+  totals.map(total => size_on_wheels(total, is_signed))
 }
 
 fn goes_negative(totals: [Integer]) -> Bool {
@@ -140,22 +141,42 @@ fn goes_negative(totals: [Integer]) -> Bool {
   totals.any(total => total.sign() < 0)
 }
 
-fn fewest_wheels(totals: [Integer], decimals: Size) -> WheelCount? {
+// A signed column has half of its range each way, so a total takes twice the room there.
+fn size_on_wheels(total: Integer, is_signed: Bool) -> Integer {
+  if not is_signed { return total }
+  if total.sign() < 0 { total.mul_int(-2).sub_int(1) } else { total.mul_int(2) }
+}
+
+// How many rows the widest columns print before one drifts or overflows.
+fn count_before_mark(sizes: [Integer], drifts: [Bool]) -> Size {
+  proved require drifts.size == sizes.size
+  claim result <= sizes.size
+  claim every n in 0..result { not drifts[n] and sizes[n].value() < capacity(most_wheels) }
+  claim if result < sizes.size {
+    drifts[result] or sizes[result].value() >= capacity(most_wheels)
+  }
+
+  range = power_of_ten(most_wheels)
+  for n, size in sizes {
+    if drifts[n] or size.compare(range) >= 0 { return n }
+  }
+
+  sizes.size
+}
+
+fn fewest_wheels(sizes: [Integer], decimals: Size) -> WheelCount? {
   proved require decimals < most_wheels
   claim if result is some(fewest) { fewest > decimals }
   claim every wheels in decimals + 1..=most_wheels {
-    all_fit(values_of(totals), wheels) == (result is some(fewest) and fewest <= wheels)
+    are_in_range(sizes, wheels) == (result is some(fewest) and fewest <= wheels)
   }
 
-  is_signed = goes_negative(totals)
   var largest = Integer.from_int(0)
-  for n, total in totals {
+  for n, size in sizes {
     invariant every wheels: Int {
-      (largest.value() < capacity(wheels))
-        == every earlier in values_of(totals)[..n] { fits(earlier, wheels, is_signed) }
+      (largest.value() < capacity(wheels)) == are_in_range(sizes[..n], wheels)
     }
 
-    size = size_on_wheels(total, is_signed)
     if size.compare(largest) > 0 { largest = size }
   }
 
@@ -177,12 +198,6 @@ fn wheels_to_hold(size: Integer, least: WheelCount) -> WheelCount? {
   }
 
   none
-}
-
-// A total fits just when this is below the wheels' range. A signed column has half of it each way.
-fn size_on_wheels(total: Integer, is_signed: Bool) -> Integer {
-  if not is_signed { return total }
-  if total.sign() < 0 { total.mul_int(-2).sub_int(1) } else { total.mul_int(2) }
 }
 
 // The rest says what a survey tells of the tables that the engine really prints.
@@ -213,7 +228,7 @@ pub spec fn is_right_through(table: Tabulation, n: Int) -> Bool {
 pub spec fn bears_out(survey: Survey, table: Tabulation, n: Int) -> Bool {
   require survey.is_about(table)
 
-  if survey.trials[table.settings.decimals - survey.places].right_rows <= n {
+  if survey.trials[table.settings.decimals - survey.places].rows_before_mark <= n {
     not is_right_through(table, n)
   } else {
     table.settings.wheels < most_wheels or is_right_through(table, n)
@@ -225,8 +240,8 @@ pub proof fn Survey.foretells_first_mark(self, table: Tabulation, n: Int) {
   claim bears_out(self, table, n)
 
   trial = @trials[table.settings.decimals - @places]
-  if trial.right_rows <= n {
-    row_is_right(table, trial.right_rows)
+  if trial.rows_before_mark <= n {
+    row_is_right(table, trial.rows_before_mark)
   } else if table.settings.wheels == most_wheels {
     prove every at in 0..=n { table.rows[at].mark == :sound } by { row_is_right(table, at) }
   }

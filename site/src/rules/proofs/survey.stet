@@ -50,6 +50,10 @@ spec fn all_fit(totals: [Int], wheels: Int) -> Bool {
   every total in totals { fits(total, wheels, is_signed) }
 }
 
+spec fn are_in_range(sizes: [Integer], wheels: Int) -> Bool {
+  every size in sizes { size.value() < capacity(wheels) }
+}
+
 spec fn fits_widest(totals: [Int], n: Int) -> Bool {
   require 0 <= n < totals.size
 
@@ -63,7 +67,7 @@ spec fn is_right_on_widest(totals: [Int], correct: [Int], unprinted: Int, n: Int
 }
 
 // Whether the first `count` rows are right on the widest columns, and any next one isn't.
-spec fn are_right_rows(count: Int, totals: [Int], correct: [Int], unprinted: Int) -> Bool {
+spec fn are_before_mark(count: Int, totals: [Int], correct: [Int], unprinted: Int) -> Bool {
   require correct.size == totals.size
 
   0 <= count <= totals.size
@@ -75,7 +79,7 @@ spec fn is_trial_of(trial: Trial, series: Series, places: Int, turns: Size) -> B
   totals = running_totals(series, trial.decimals, turns)
   correct = correct_values(series, places, turns)
   trial.drifted == misprints(totals, correct, trial.decimals - places, turns + 1)
-    and are_right_rows(trial.right_rows, totals, correct, trial.decimals - places)
+    and are_before_mark(trial.rows_before_mark, totals, correct, trial.decimals - places)
     and not trial.has_room_on(trial.decimals)
     and every wheels in trial.decimals + 1..=most_wheels {
       trial.has_room_on(wheels) == all_fit(totals, wheels)
