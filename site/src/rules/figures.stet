@@ -1,4 +1,11 @@
 // How numbers are written on the page.
+//
+// `fixed`, `in_decimals`, `in_full` and `ratio` write all of a number. Three functions shorten one,
+// each for its own part of the page:
+// - `for_cell` is for the paper's Exact column and the worksheet's differences.
+// - `for_label` is for the ends of the curve's scale, and of x on both charts.
+// - `for_plate` is for the number under each of the engine's columns.
+// They all do it by `cut_after` or `with_power_of_ten`, which cut figures off and never round.
 import big { Integer }
 import ./column { capacity }
 import ./fraction { Fraction, power_of_ten, quotient }
@@ -10,6 +17,18 @@ const longest_decimal = 40
 
 // A longer number is shortened on the plate under its column. The wheels still show it all.
 const longest_reading = 12
+
+// A cell goes this many places past a rounding, so that a visitor sees what was rounded away.
+const extra_places = 3
+
+// Outside these sizes, a label has a power of ten. The smallest without one, such as −0.00000123…,
+// just fits a plate. The largest has nine figures before the point, and more are hard to count.
+const smallest_plain_exponent = -6
+const largest_plain_exponent = 8
+
+// A label has room for this many decimals, which keeps values such as 1234.0625 and 1234.125 apart.
+// A small number gets more, as its three figures need.
+const label_places = 4
 
 // How a count of the last decimal place is written.
 pub spec fn numeral(units: Int, places: Int) -> [u8] {
@@ -160,16 +179,55 @@ pub fn in_decimals(number: Fraction, places: Size) -> Text {
   fixed(number.rounded(places), places)
 }
 
-// A number cut after `most` decimals, unless that would leave only zeros.
-pub fn shortened(number: Fraction, least: Size, most: Size) -> Text {
-  claim if least <= most { is_shortened(result, number, least, most) }
+// A number in full, as a decimal if it has one, and otherwise as a ratio.
+pub fn in_full(number: Fraction) -> Text {
+  if places_for(number, 0, longest_decimal) is some(places) { return in_decimals(number, places) }
 
+  ratio(number)
+}
+
+// An exact value, to stand beside its rounding to `places` decimals. It's cut a few places further
+// on, unless that would leave only zeros. One that ends sooner is padded to `least` decimals.
+pub fn for_cell(number: Fraction, places: Size, least: Size = 0) -> Text {
+  claim if least <= places + 3 { is_shortened(result, number, least, places + 3) }
+
+  most = places + extra_places
   is_tiny = number.numerator.abs().mul(power_of_ten(most)).compare(number.denominator) < 0
-  if is_tiny and not number.is_zero() { brief(number) } else { expansion(number, least, most) }
+  if is_tiny and not number.is_zero() { for_label(number) } else { cut_after(number, least, most) }
+}
+
+// A number that's short enough for a label. It keeps at least three significant figures.
+pub fn for_label(number: Fraction) -> Text {
+  claim is_true_to(result, number)
+
+  (lead, exponent) = lead_and_exponent(number)
+  if exponent < smallest_plain_exponent or exponent > largest_plain_exponent {
+    return with_power_of_ten(number)
+  }
+
+  places: Size = max(label_places, 2 - exponent)
+  proof if not number.is_zero() { has_three_figures(number, lead, exponent, places) }
+  cut_after(number, 0, places)
+}
+
+// A column's number, as a count of its last place, in a form that fits under the column.
+pub fn for_plate(units: Integer, places: Size) -> Text {
+  claim result == numeral(units.value(), places) or any spaced: Text {
+    is_true_to(spaced, Fraction.decimal(units, places)) and result == spaced.replace(" ", "")
+  }
+
+  whole = fixed(units, places)
+  if whole.char_count() <= longest_reading { return whole }
+  number = Fraction.decimal(units, places)
+  label = for_label(number)
+  short = if label.char_count() <= longest_reading { label } else { with_power_of_ten(number) }
+
+  // A space would look like the gap between two columns.
+  short.replace(" ", "")
 }
 
 // The leading digits of a number, unrounded. It ends in "…" if there are more.
-fn expansion(number: Fraction, least: Size, most: Size) -> Text {
+fn cut_after(number: Fraction, least: Size, most: Size) -> Text {
   // Every number that's cut is cut here, so none can lose all its figures.
   proved require not vanishes_at(number, most)
   claim if least <= most { is_expansion(result, number, least, most) }
@@ -183,46 +241,12 @@ fn expansion(number: Fraction, least: Size, most: Size) -> Text {
   "{if number.numerator.negative { "−" } else { "" }}{fixed(leading, most)}…"
 }
 
-// A number in full, as a decimal if it has one, and otherwise as a ratio.
-pub fn in_full(number: Fraction) -> Text {
-  if places_for(number, 0, longest_decimal) is some(places) { return in_decimals(number, places) }
-
-  ratio(number)
-}
-
-// A number that's short enough for a label or a cell. It keeps at least three significant figures.
-pub fn brief(number: Fraction) -> Text {
-  claim is_true_to(result, number)
-
-  (lead, exponent) = lead_and_exponent(number)
-  if exponent < -6 or exponent > 8 { return scientific(number) }
-  places: Size = max(4, 2 - exponent)
-  proof if not number.is_zero() { has_three_figures(number, lead, exponent, places) }
-  expansion(number, 0, places)
-}
-
-// A column's number, as a count of its last place, in a form that fits under the column.
-pub fn engraved(units: Integer, places: Size) -> Text {
-  claim result == numeral(units.value(), places) or any spaced: Text {
-    is_true_to(spaced, Fraction.decimal(units, places)) and result == spaced.replace(" ", "")
-  }
-
-  whole = fixed(units, places)
-  if whole.char_count() <= longest_reading { return whole }
-  number = Fraction.decimal(units, places)
-  label = brief(number)
-  short = if label.char_count() <= longest_reading { label } else { scientific(number) }
-
-  // A space would look like the gap between two columns.
-  short.replace(" ", "")
-}
-
 // A number's first three figures, and its power of ten.
-fn scientific(number: Fraction) -> Text {
+fn with_power_of_ten(number: Fraction) -> Text {
   claim is_true_to(result, number)
 
   (lead, exponent) = lead_and_exponent(number)
-  "{expansion(lead, 0, 2)} × 10{superscript(exponent)}"
+  "{cut_after(lead, 0, 2)} × 10{superscript(exponent)}"
 }
 
 // Moves the point to just after the first significant figure, so 0.025 gives 2.5 and -2.
@@ -285,21 +309,21 @@ pub fn column_name(order: Int) -> Text {
 
 expect fixed(Integer.from_int(-5), 2) == "−0.05"
 expect fixed(Integer.from_int(1200), 0) == "1200"
-expect expansion(Fraction.of(2, 3), 2, 4) == "0.6666…"
-expect expansion(Fraction.of(1, 2), 2, 4) == "0.50"
-expect expansion(Fraction.of(1, 8), 2, 4) == "0.125"
-expect shortened(Fraction.of(-1, 3000), 0, 2) == "−0.000333…"
-expect shortened(Fraction.of(1, 99), 0, 2) == "0.01…"
-expect shortened(Fraction.of(1, 101), 0, 2) == "0.00990…"
-expect shortened(Fraction.of(0, 7), 2, 5) == "0.00"
+expect cut_after(Fraction.of(2, 3), 2, 4) == "0.6666…"
+expect cut_after(Fraction.of(1, 2), 2, 4) == "0.50"
+expect cut_after(Fraction.of(1, 8), 2, 4) == "0.125"
+expect for_cell(Fraction.of(-1, 3000), 0) == "−0.000333…"
+expect for_cell(Fraction.of(1, 990), 0) == "0.001…"
+expect for_cell(Fraction.of(1, 1010), 0) == "0.000990…"
+expect for_cell(Fraction.of(0, 7), 2, least: 2) == "0.00"
 expect in_full(Fraction.of(6, 4)) == "1.5"
 expect in_full(Fraction.of(-8, 6)) == "−4/3"
 expect ratio(Fraction.of(0, 6)) == "0"
 expect [12, 3, 0, -2, -4].map(place_value) == ["10¹²", "1000", "1", "0.01", "10⁻⁴"]
 expect shared_places([Fraction.of(1, 4), Fraction.of(1, 2)]) == 2
 expect shared_places([Fraction.of(1), Fraction.of(4, 3)]) is none
-expect brief(Fraction.of(-12_345_678_901)) == "−1.23… × 10¹⁰"
-expect brief(Fraction.of(245, 2)) == "122.5"
-expect brief(Fraction.of(1, 810)) == "0.00123…"
-expect brief(Fraction.of(-1, 8_100_000)) == "−1.23… × 10⁻⁷"
-expect brief(Fraction.of(0, 7)) == "0"
+expect for_label(Fraction.of(-12_345_678_901)) == "−1.23… × 10¹⁰"
+expect for_label(Fraction.of(245, 2)) == "122.5"
+expect for_label(Fraction.of(1, 810)) == "0.00123…"
+expect for_label(Fraction.of(-1, 8_100_000)) == "−1.23… × 10⁻⁷"
+expect for_label(Fraction.of(0, 7)) == "0"

@@ -14,7 +14,7 @@ test "a number of any length is engraved truly, wherever its point is" {
   ] {
     units = Integer.parse_decimal(sign + digits) else panic("digits make a number")
     for places in 0..=30 {
-      (text, whole) = (engraved(units, places), fixed(units, places))
+      (text, whole) = (for_plate(units, places), fixed(units, places))
       expect reads_as(text, Fraction.decimal(units, places))
       expect text.char_count() <= 12 and (text == whole or whole.char_count() > 12)
     }
@@ -26,7 +26,7 @@ test "any fraction is labelled truly" (top: Int, bottom: u32, up: u8, down: u8) 
     Integer.from_int(top).mul(power_of_ten(up % 20)),
     power_of_ten(down % 40).mul_int(Int(bottom) + 1),
   )
-  expect reads_as(brief(number), number)
+  expect reads_as(for_label(number), number)
 }
 
 test "a number that lies past the last place is still written truly" (
@@ -34,7 +34,7 @@ test "a number that lies past the last place is still written truly" (
   bottom: u8,
   down: u8,
 ) {
-  places: Size = each(3, 10, 33)
-  number = Fraction(Integer.from_int(top), power_of_ten(places + 3 + down).mul_int(Int(bottom) + 1))
-  expect reads_as(shortened(number, 0, places), number)
+  places: Size = each(0, 7, 30)
+  number = Fraction(Integer.from_int(top), power_of_ten(places + 6 + down).mul_int(Int(bottom) + 1))
+  expect reads_as(for_cell(number, places), number)
 }

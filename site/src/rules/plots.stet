@@ -27,8 +27,8 @@ pub fn value_plot(tabulation: Tabulation) -> ValuePlot {
 
   ValuePlot {
     points,
-    lowest: figures.brief(Fraction(low, bottom)),
-    highest: figures.brief(Fraction(high, bottom)),
+    lowest: figures.for_label(Fraction(low, bottom)),
+    highest: figures.for_label(Fraction(high, bottom)),
   }
 }
 

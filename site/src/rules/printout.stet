@@ -10,9 +10,6 @@ import ./tabulation { Tabulation }
 
 part proofs/printout
 
-// The exact value is written to this many more places than the printed one.
-const extra_places = 3
-
 // The printed value is `right` and then `wrong`, which begins at its first false figure.
 // `correct` is what should have been printed.
 pub data Line {
@@ -132,7 +129,7 @@ fn line_of(row: Row, number: Int, x: Str) -> Line {
   printed = figures.fixed(row.printed, row.places)
   correct = figures.fixed(row.correct, row.places)
   (right, wrong) = split_at_error(printed, correct)
-  exact = figures.shortened(row.exact, row.places, row.places + extra_places)
+  exact = figures.for_cell(row.exact, row.places, least: row.places)
   Line { number, x, right, wrong, correct, exact, mark: row.mark, note: note_on(row) }
 }
 

@@ -6,9 +6,6 @@ import ./figures { is_shortened }
 import ./series { starting_row }
 import ./tabulation { Tabulation }
 
-// Exact differences are written to this many more places than the wheels have.
-const extra_places = 3
-
 pub type Emphasis = plain | chosen | setting | inexact
 pub data Cell { text: Text, emphasis: Emphasis = :plain }
 
@@ -47,11 +44,7 @@ fn differences_at(tabulation: Tabulation, row: Int, count: Size) -> Line {
 
   settings = tabulation.settings
   cells = List.filled_by(count, order => Cell {
-    text: figures.shortened(
-      settings.series.difference(order, row),
-      0,
-      settings.decimals + extra_places,
-    ),
+    text: figures.for_cell(settings.series.difference(order, row), settings.decimals),
     emphasis: if row == starting_row(order) { :chosen } else { :plain },
   })
 

@@ -104,7 +104,7 @@ view Frame(label: Str, lowest: Str, highest: Str, children: view()) {
     <text class="scale" y={top - 7.0}>{highest}</text>
     <text class="scale" y={bottom + 17.0}>{lowest}</text>
     <text class="range" x={width} y={bottom + 17.0} text-anchor="end">
-      "x from {figures.brief(series.x(0))} to {figures.brief(series.x(turns_in_table))}"
+      "x from {figures.for_label(series.x(0))} to {figures.for_label(series.x(turns_in_table))}"
     </text>
   </svg>
 }

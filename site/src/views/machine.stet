@@ -86,7 +86,7 @@ fn metal_at(level: Int) -> Literal {
 view Engraving(order: Int) {
   column = workshop.columns.get(order) else return
   units = column.reading(workshop.tabulation.is_signed[order])
-  reading = figures.engraved(units, workshop.settings.decimals)
+  reading = figures.for_plate(units, workshop.settings.decimals)
   size = min(19.0, 1.45 * @layout.column_pitch() / F64(reading.char_count()))
 
   <g transform="translate({@layout.x(order)} {plate_height / 2.0})">
