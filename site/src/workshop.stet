@@ -1,4 +1,5 @@
-// The page's state: what's been entered, and where the crank is. All the rest is derived.
+// The page's state: what's been entered, the last table that could be read, the switch that chooses
+// the wheels, the crank and its speed, and any table that's remembered. All the rest is derived.
 import ./rules/choice { best_choice }
 import ./rules/crank { Crank, Direction, Stride }
 import ./rules/cycle { beat_at }
@@ -17,13 +18,6 @@ pub var is_choosing = false
 
 // This is the last one that could be read, so the engine stands still while a field is half typed.
 var series = entries_for(:cubes).series() else panic("the first example is unreadable")
-
-// The last table with rows cranked out that an edit replaced, in case the edit was a slip.
-data Remembered { series: Series, turn: Size }
-var remembered: Remembered? = none
-
-// Whatever moves the crank has to forget it.
-tested claim if @remembered is not none { not @crank.can_go(:back) }
 
 // The table is for what's in the fields whenever they can be read, and the crank fits the engine.
 tested claim if @entries.series() is some(entered) { entered == @series }
@@ -73,19 +67,7 @@ pub fn enter(changed: Entries) {
     @entries = Entries { ..changed, wheels: @best.wheels, decimals: @best.decimals }
   }
 
-  @crank = @crank.refitted(@entries.wheels)
-}
-
-// The remembered table gets its rows back, and any other starts afresh.
-fn change_series(entered: Series) {
-  if @turn > 0 { @remembered = Remembered { series: @series, turn: @turn } }
-  @series = entered
-  go_to(if @remembered is some(table) and table.series == entered { table.turn } else { 0 })
-}
-
-// A table is remembered only while the crank is at its start, so to be anywhere else it has moved.
-fn forget_if_moved() {
-  if @crank.can_go(:back) { @remembered = none }
+  move_crank(@crank.refitted(@entries.wheels))
 }
 
 // For a change that sets the wheels, which the switch would only undo.
@@ -105,8 +87,7 @@ pub fn set_choosing(is_on: Bool) {
 
 pub fn load(example: Example) {
   enter_by_hand(entries_for(example))
-  go_to(0)
-  @remembered = none
+  begin_table(0, remembering: none)
 }
 
 pub fn aim(direction: Direction, stride: Stride) { @crank.aim(direction, stride) }
@@ -115,18 +96,16 @@ pub fn run_or_pause() {
   if @crank.motion == :running { @crank.let_go() } else { @crank.run() }
 }
 
-pub fn go_to(turn: Size) {
-  @crank = Crank(@entries.wheels, turn: turn)
-  forget_if_moved()
-}
+pub fn go_to(turn: Size) { move_crank(Crank(@entries.wheels, turn: turn)) }
 
 pub fn set_speed(notch: Speed) { @speed = notch }
 
 pub fn take_hold(bearing: F64?) { @crank.take_hold(bearing) }
 
 pub fn follow(bearing: F64?) {
-  @crank.follow(bearing)
-  forget_if_moved()
+  var moved = @crank
+  moved.follow(bearing)
+  move_crank(moved)
 }
 
 pub fn let_go() {
@@ -141,8 +120,38 @@ task motor {
     now = await Window.next_frame()
 
     // A hidden tab gets no frames, so a long gap counts as a short one.
-    @crank.drive(min(now - last_frame, 100.0) / 1000.0, @turns_a_second)
-    forget_if_moved()
+    var moved = @crank
+    moved.drive(min(now - last_frame, 100.0) / 1000.0, @turns_a_second)
+    move_crank(moved)
     last_frame = now
   }
+}
+
+// The last table with rows cranked out that an edit replaced, in case the edit was a slip. It's
+// kept until it comes back, the crank leaves its start, or an example is picked. Only `begin_table`
+// and `move_crank` change it, and only they put the crank in a new place.
+data Remembered { series: Series, turn: Size }
+var remembered: Remembered? = none
+
+tested claim if @remembered is not none { not @crank.can_go(:back) }
+
+// The remembered table gets its rows back, and any other starts afresh.
+fn change_series(entered: Series) {
+  latest = if @turn > 0 { some(Remembered { series: @series, turn: @turn }) } else { @remembered }
+  @series = entered
+  if latest is some(table) and table.series == entered {
+    begin_table(table.turn, remembering: none)
+  } else {
+    begin_table(0, remembering: latest)
+  }
+}
+
+fn begin_table(turn: Size, take remembering: Remembered?) {
+  @crank = Crank(@entries.wheels, turn: turn)
+  @remembered = remembering
+}
+
+fn move_crank(take moved: Crank) {
+  @crank = moved
+  if not @crank.is_at_start() { @remembered = none }
 }

@@ -43,6 +43,8 @@ pub fn Crank.can_go(self, direction: Direction) -> Bool {
   if direction == :forward { @clicks < F64(@last_click()) } else { @clicks > 0.0 }
 }
 
+pub fn Crank.is_at_start(self) -> Bool { not @can_go(:back) }
+
 pub fn Crank.is_driven(self) -> Bool { @motion is :running | :gliding(_, _) }
 
 // Heads for the next click or whole turn. Presses add up, if they come before it gets there.

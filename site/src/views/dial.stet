@@ -53,7 +53,7 @@ pub view Dial() {
       <text class="unit" y="13">
         if workshop.turn == 1 { "turn" } else { "turns" }
       </text>
-      if not workshop.crank.can_go(:back) {
+      if workshop.crank.is_at_start() {
         <path class="hint" d="M26 -64A69 69 0 0 1 62 -30M62 -30l1 -12M62 -30l-11 -5"/>
       }
     </svg>
