@@ -150,6 +150,15 @@ test "each mistake gets its own advice" {
   expect read_number("2x") fails Mistake.has_x
 }
 
+test "a raised point or a root is named before other mistakes, and a recurring decimal in its turn" {
+  expect read_polynomial("1/x + x^1/2 + 2·5") fails Mistake.raised_point
+  expect read_polynomial("1/x + 0.1(6) + x^1/2") fails Mistake.root
+  expect read_polynomial("1/x + 0.1(6)") fails Mistake.divides_by_x
+  expect read_polynomial("0.1(6) + 1/x") fails Mistake.recurring
+  expect read_polynomial("x^0.1(6)") fails Mistake.bad_power
+  expect read_number(".(3)") fails Mistake.recurring
+}
+
 test "brackets can go as deep as a formula is long" {
   expect reads("(".repeat(199) + "x" + ")".repeat(199)) == "x"
   expect read_polynomial("(".repeat(400)) fails Mistake.unfinished
