@@ -1,6 +1,7 @@
 // Reads a polynomial as a visitor would write it, such as "x^2 + x + 41" or "x(x + 1)/2".
 import big { Integer }
 import scan { Scanner }
+import ./ambiguity
 import ./figures
 import ./fraction { Fraction }
 import ./polynomial { Polynomial }
@@ -12,7 +13,7 @@ pub const highest_degree = 7
 const longest_formula = 400
 const longest_number = 40
 
-const digits = ascii_set("0123456789")
+pub const digits = ascii_set("0123456789")
 
 pub table Mistake | advice: Str {
   empty           | "There’s nothing here yet."
@@ -40,9 +41,9 @@ pub fn read_number(text: Str) -> Fraction {
 
 fn read_formula(text: Str, may_be_named: Bool = false) -> Polynomial {
   if text.size > longest_formula { fail Mistake.too_long }
-  if has_raised_point(text) { fail Mistake.raised_point }
-  if has_root(text) { fail Mistake.root }
-  plain = respelled(text)
+  typed = with_plain_powers_and_spaces(text)
+  ambiguity.refuse_in_formula(typed)
+  plain = respelled(typed)
   if plain.is_blank() { fail Mistake.empty }
   var input = scan.new(if may_be_named { without_name(plain) } else { plain })
   polynomial = read_sum(edit input)
@@ -58,24 +59,15 @@ fn without_name(plain: Str) -> Str {
   if name.words().list().join("") is "y" | "f(x)" { formula } else { plain }
 }
 
-// 2·5 is two and a half in an old British table, and ten elsewhere, so either guess could be wrong.
-fn has_raised_point(text: Str) -> Bool {
-  parts = text.split_text("·").list()
-  (parts.size - 1).any_below(i => {
-    parts[i].bytes.last() is some('0'..='9') and parts[i + 1].bytes.first() is some('0'..='9')
-  })
-}
-
-// x^1/2 is far likelier to mean a square root than half of x. This goes by the text as it was
-// typed, since x¹/2 can't mean a root.
-fn has_root(text: Str) -> Bool {
-  text.replace("**", "^").replace("\u{a0}", " ").words().list().join("").contains("^1/")
+// These two changes make no formula more or less ambiguous, so they can come before that's judged.
+fn with_plain_powers_and_spaces(text: Str) -> Text {
+  text.replace("**", "^").replace("\u{a0}", " ")
 }
 
 // Turns the signs of a printed formula into those of a keyboard.
 fn respelled(text: Str) -> Text {
-  var plain = text.lower_ascii().replace("**", "^").replace("−", "-").replace("–", "-")
-  plain = plain.replace("×", "*").replace("·", "*").replace("÷", "/").replace("\u{a0}", " ")
+  var plain = text.lower_ascii().replace("−", "-").replace("–", "-")
+  plain = plain.replace("×", "*").replace("·", "*").replace("÷", "/")
   with_carets(plain)
 }
 
@@ -164,21 +156,18 @@ fn read_base(edit input: Scanner) -> Polynomial fails Mistake {
     fail mistake_at(input.skip_to_token() else fail Mistake.unmatched)
   }
 
+  within_limits(Polynomial.constant(read_decimal(edit input)))
+}
+
+fn read_decimal(edit input: Scanner) -> Fraction {
   next = input.skip_to_token() else fail Mistake.unfinished
   whole: Text = input.eat_while(digits)
   has_point = input.eat(".")
   decimals: Text = if has_point { input.eat_while(digits) } else { "" }
-  if has_point and starts_with_recurring_figures(input.rest) { fail Mistake.recurring }
+  if has_point { ambiguity.refuse_after_decimal(input.rest) }
   units = Integer.parse_decimal(whole + decimals)
     else fail if next == ',' { Mistake.comma } else { Mistake.unreadable }
-  within_limits(Polynomial.constant(Fraction.decimal(units, decimals.size)))
-}
-
-// 0.1(6) is a sixth to many visitors, and not 0.1 times 6.
-fn starts_with_recurring_figures(rest: Str) -> Bool {
-  inside = rest.strip_prefix("(") else return false
-  end = inside.bytes.skip(0, digits)
-  end > 0 and inside.bytes.get(end) == ')'
+  Fraction.decimal(units, decimals.size)
 }
 
 fn within_limits(take polynomial: Polynomial) -> Polynomial {
