@@ -4,11 +4,11 @@ import ./rules/choice { best_choice }
 import ./rules/crank { Crank, Direction, Stride }
 import ./rules/cycle { beat_at }
 import ./rules/entries { Entries }
-import ./rules/examples { Example, entries_for, turns_in_table }
+import ./rules/examples { Example, entries_for }
 import ./rules/printout { lines_of }
 import ./rules/series { Series }
 import ./rules/survey { Survey }
-import ./rules/tabulation { tabulate }
+import ./rules/tabulation { tabulate, turns_in_table }
 
 pub var entries = entries_for(:cubes)
 pub var crank = Crank(entries_for(:cubes).wheels)

@@ -1,7 +1,7 @@
 // Where the crank is, and how it moves. All that the page shows follows from its position, so
 // there's nothing to undo when it goes backward.
 import ./cycle { WheelCount, clicks_in_turn }
-import ./examples { turns_in_table }
+import ./tabulation { turns_in_table }
 
 // A single click is quick whatever the motor's speed, and a backlog of them is quicker.
 const clicks_a_second = 5.0

@@ -1,9 +1,6 @@
 // Settings that each show off one thing that the engine does.
 import ./entries { Entries }
 
-// A table has this many rows after its first.
-pub const turns_in_table = 100
-
 pub table Example | title: Str     | story: Str {
   cubes           | "Cubes"        | "Turn the crank, and 1, 8, 27 and 64 come out with no multiplying at all."
   primes          | "Primes"       | "A favorite of Babbage’s. Its first forty values are all prime."

@@ -1,5 +1,5 @@
 import ./figures
-import ./tabulation { Tabulation, tabulate }
+import ./tabulation { Tabulation, tabulate, turns_in_table }
 
 fn table_for(example: Example) -> Tabulation {
   entries = entries_for(example)

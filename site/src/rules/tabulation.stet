@@ -10,6 +10,9 @@ import ./series { Series }
 
 part proofs/tabulation
 
+// The page's table has this many rows after its first.
+pub const turns_in_table = 100
+
 // `decimals` of the wheels come after the decimal point, and `places` of those are printed.
 pub data Settings { series: Series, wheels: WheelCount, decimals: Size, places: Size }
   where places <= decimals < wheels

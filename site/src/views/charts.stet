@@ -1,7 +1,7 @@
 // Two charts of the rows that have been printed: their values, and their errors.
-import ../rules/examples { turns_in_table }
 import ../rules/figures
 import ../rules/plots { error_plot, value_plot }
+import ../rules/tabulation { turns_in_table }
 import ../workshop
 
 const width = 520.0

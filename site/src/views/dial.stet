@@ -1,7 +1,7 @@
 // The crank, inside a ring that shows which part of a turn does which work.
 import math { tau }
 import ../rules/cycle { Stage, clicks_in_turn, stages }
-import ../rules/examples { turns_in_table }
+import ../rules/tabulation { turns_in_table }
 import ../workshop
 
 const ring_radius = 108.0

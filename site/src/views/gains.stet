@@ -1,7 +1,7 @@
 // A chart of how many rows would drift with each number of wheels after the point.
 import widgets/list_keys
-import ../rules/examples { turns_in_table }
 import ../rules/survey { Trial }
+import ../rules/tabulation { turns_in_table }
 import ../workshop
 
 const row_count = turns_in_table + 1

@@ -2,8 +2,8 @@
 import icons { Icon }
 import extra/data_table
 import ../copier { Copier }
-import ../rules/examples { turns_in_table }
 import ../rules/printout { Line, spoilage_in }
+import ../rules/tabulation { turns_in_table }
 import ../rules/transcript { transcript_of }
 import ../rules/verdict { verdict_on }
 import ../workshop
