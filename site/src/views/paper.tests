@@ -13,6 +13,21 @@ test "a row is printed at the end of a turn, and taken back with it" {
   expect printout(tab).size == 2
 }
 
+test "the example in README.md runs as shown" {
+  tab = open_page()
+  tab.type("Polynomial", "x^2")
+  tab.type("First x", "30")
+  tab.type("Wheels per column", "3")
+  press(tab, "Forward a turn", times: 2)
+  expect tab.is_visible("A table of x²")
+  expect printout(tab)
+    == ["30 | 900 | 900 | exact", "31 | 961 | 961 | exact", "32 | 24 | 1024 | overflow"]
+  expect verdict(tab)
+    == "1 of 3 rows is marked. At x = 32, the result ran out of wheels, which hold only 0 to 999."
+  tab.type("Wheels per column", "4")
+  expect printout(tab).last() == "32 | 1024 | 1024 | exact"
+}
+
 test "an overflow is marked, and another wheel mends it" {
   tab = open_page()
   tab.click("Overflow")
